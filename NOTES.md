@@ -1,0 +1,14 @@
+# Notes
+
+## Open questions
+- SPEC.md has the user bring "a way to compare nodes for lookup". A Stet type can't define its own
+  `==` or hash, so that is taken to be a function from a node to its key. Two nodes are the same if
+  their keys are equal. Without such a function, a node is its own key.
+
+## What must always hold
+1. Every edge points forward: nothing is listed before something that it depends on.
+2. An edge is refused if it would close a cycle, even from a node to itself, and for no other reason.
+3. A refusal changes nothing, and its cycle is real: the proposed edge, and then edges that exist.
+4. No node or edge appears or disappears unless I asked for it, and each node is listed once.
+5. Removing an edge, or adding one that already points forward, moves nothing.
+6. Adding a backward edge searches and moves only nodes between its ends.

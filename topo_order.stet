@@ -1,0 +1,3 @@
+// Keeps nodes in topological order while edges are added and removed.
+
+pub module
