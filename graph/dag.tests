@@ -1,0 +1,37 @@
+fn dag_of(size: Size, edges: [(Size, Size)]) -> Dag {
+  var dag = Dag.new()
+  for vertex in 0..size { dag.place(vertex, :last) }
+  for (from, to) in edges { _ = dag.add_edge(from, to) }
+  dag
+}
+
+fn Dag.order(self) -> List<Int> {
+  List.filled_by(@ranks.size, vertex => vertex).sorted_by(vertex => @ranks[vertex])
+}
+
+test "a vertex can join either end" {
+  var dag = dag_of(2, [])
+  dag.place(2, :first)
+  dag.place(0, :last)
+  expect dag.order() == [2, 1, 0]
+}
+
+test "a forward edge moves nothing, and is only added once" {
+  var dag = dag_of(3, [])
+  expect dag.add_edge(0, 2) and not dag.add_edge(0, 2)
+  expect dag.has_edge(0, 2) and not dag.has_edge(2, 0) and dag.order() == [0, 1, 2]
+}
+
+test "a backward edge moves only what's tied to its ends and lies between them" {
+  var dag = dag_of(7, [(0, 5), (1, 2), (2, 6), (4, 5)])
+  expect dag.add_edge(5, 1)
+  expect dag.order() == [0, 4, 5, 3, 1, 2, 6]
+}
+
+test "an edge that would close a cycle is refused, and changes nothing" {
+  var dag = dag_of(3, [(0, 1), (1, 2)])
+  before = dag
+  expect dag.add_edge(2, 0) fails Blocked { path: [0, 1, 2] }
+  expect dag.add_edge(1, 1) fails Blocked { path: [1] }
+  expect dag == before
+}
