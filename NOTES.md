@@ -12,3 +12,7 @@
 4. No node or edge appears or disappears unless I asked for it, and each node is listed once.
 5. Removing an edge, or adding one that already points forward, moves nothing.
 6. Adding a backward edge searches and moves only nodes between its ends.
+
+## Other rules
+- A node from `add_node` goes last. So does a new end of an edge, except that a new source goes
+  first if its target is already there.

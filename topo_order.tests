@@ -1,0 +1,62 @@
+fn order_of(nodes: [Text], edges: [(Text, Text)]) -> TopoOrder<Text, Text> {
+  var order = new<Text>()
+  for node in nodes { order.add_node(node) }
+  for (from, to) in edges { order.add_edge(from, to) }
+  order
+}
+
+test "nodes are listed as they were added, and only once" {
+  var order = new<Text>()
+  expect order.nodes() == [] and order.size() == 0
+  expect order.add_node("b") and order.add_node("a") and not order.add_node("b")
+  expect order.nodes() == ["b", "a"] and order.size() == 2
+}
+
+test "a backward edge reorders its ends" {
+  var order = order_of(["frost", "shop", "bake"], [])
+  expect order.add_edge("bake", "frost") and not order.add_edge("bake", "frost")
+  expect order.nodes() == ["bake", "shop", "frost"]
+  expect order.comes_before("bake", "frost") and not order.comes_before("frost", "bake")
+  expect order.has_edge("bake", "frost") and not order.has_edge("frost", "bake")
+}
+
+test "an edge adds its new ends without moving any other node" {
+  order = order_of(["a", "b"], [("c", "d"), ("first", "b"), ("a", "last")])
+  expect order.nodes() == ["first", "a", "b", "c", "d", "last"]
+}
+
+test "a refusal names the cycle, and changes nothing" {
+  var order = order_of([], [("a", "b"), ("b", "c")])
+  before = order
+  expect order.add_edge("c", "a") fails Cycle { nodes: ["c", "a", "b", "c"] }
+  expect order.add_edge("b", "b") fails Cycle { nodes: ["b", "b"] }
+  expect order.add_edge("new", "new") fails Cycle { nodes: ["new", "new"] }
+  expect order == before
+}
+
+test "only nodes that are in the order can be compared" {
+  order = order_of(["a"], [])
+  expect not order.comes_before("a", "a")
+  expect order.comes_before("a", "x") fails UnknownNode { node: "x" }
+  expect order.comes_before("x", "a") fails UnknownNode { node: "x" }
+  expect not order.has_node("x") and not order.has_edge("a", "x")
+}
+
+expect "{Cycle<Int> { nodes: [2, 1, 2] }}" == "the edge would close a cycle: 2 -> 1 -> 2"
+expect "{UnknownNode { node: 7 }}" == "7 isn't in the order"
+
+// A float can't be a key, so neither can this record.
+data Task { id: Int, hours: F64 }
+
+fn id_of(task: Task) -> Int { task.id }
+
+test "nodes with equal keys are the same node, and the first is kept" {
+  var plan = keyed_by<Task, Int>(id_of)
+  dig = Task { id: 1, hours: 2.5 }
+  pour = Task { id: 2, hours: 1.0 }
+  longer_dig = Task { ..dig, hours: 9.0 }
+  expect plan.add_edge(dig, longer_dig) fails Cycle { .. }
+  expect plan.add_edge(dig, pour) and not plan.add_node(longer_dig)
+  expect plan.add_edge(pour, longer_dig) fails cycle and cycle.nodes == [pour, dig, pour]
+  expect plan.nodes() == [dig, pour]
+}
