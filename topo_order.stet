@@ -62,6 +62,16 @@ pub fn TopoOrder.comes_before(self, a: Node, b: Node) -> Bool fails UnknownNode<
 // Lists all the nodes, so that every edge points forward.
 pub fn TopoOrder.nodes(self) -> List<Node> { @in_order(@table.used_slots()) }
 
+// Lists, in order, the nodes that this one has an edge to.
+pub fn TopoOrder.successors(self, node: Node) -> List<Node> fails UnknownNode<Node> {
+  @in_order(@graph.successors[@known_slot(node)].keys())
+}
+
+// Lists, in order, the nodes that have an edge to this one.
+pub fn TopoOrder.predecessors(self, node: Node) -> List<Node> fails UnknownNode<Node> {
+  @in_order(@graph.predecessors[@known_slot(node)].keys())
+}
+
 // Adds a node at the end of the order. If the same node is already there, it returns false, and
 // that one stays as it is.
 pub fn TopoOrder.add_node(edit self, node: Node) -> ignorable Bool {
@@ -83,6 +93,20 @@ pub fn TopoOrder.add_edge(edit self, from: Node, to: Node) -> ignorable Bool fai
   @graph.add_edge(source, target) catch Blocked { path } {
     fail Cycle { nodes: @nodes_at([source] + path) }
   }
+}
+
+// Removes an edge, or returns false if there was none. Its ends stay, and nothing moves.
+pub fn TopoOrder.remove_edge(edit self, from: Node, to: Node) -> ignorable Bool {
+  source = @table.slot_of(from) else return false
+  target = @table.slot_of(to) else return false
+  @graph.remove_edge(source, target)
+}
+
+// Removes a node and all its edges, or returns false if it wasn't there. Nothing else moves.
+pub fn TopoOrder.remove_node(edit self, node: Node) -> ignorable Bool {
+  slot = @table.remove(node) else return false
+  @graph.isolate(slot)
+  true
 }
 
 fn TopoOrder.insert(edit self, node: Node, end: End) -> Size {

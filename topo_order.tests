@@ -60,3 +60,38 @@ test "nodes with equal keys are the same node, and the first is kept" {
   expect plan.add_edge(pour, longer_dig) fails cycle and cycle.nodes == [pour, dig, pour]
   expect plan.nodes() == [dig, pour]
 }
+
+test "removing an edge moves nothing, and allows the opposite one" {
+  var order = order_of(["b", "a"], [("a", "b")])
+  expect not order.remove_edge("b", "a") and not order.remove_edge("a", "x")
+  expect order.remove_edge("a", "b") and not order.remove_edge("a", "b")
+  expect order.nodes() == ["a", "b"]
+  expect order.add_edge("b", "a") and order.nodes() == ["b", "a"]
+}
+
+test "a removed node's edges don't pass to the node that takes its slot" {
+  var order = order_of([], [("a", "b"), ("b", "c")])
+  expect order.remove_node("b") and not order.remove_node("b")
+  order.add_node("d")
+  expect order.nodes() == ["a", "c", "d"]
+  expect not order.has_edge("a", "d") and not order.has_edge("d", "c")
+  expect order.add_edge("c", "a")
+}
+
+test "a steady turnover of nodes needs no more slots" {
+  var order = new<Int>()
+  for n in 0..1000 {
+    order.add_edge(n, n + 1)
+    order.remove_node(n)
+  }
+
+  expect order.nodes() == [1000] and order.graph.ranks.size == 2
+}
+
+test "a node's neighbors are listed in order" {
+  order = order_of(["a", "b", "c", "d"], [("a", "d"), ("c", "d"), ("a", "b"), ("b", "d")])
+  expect order.successors("a") == ["b", "d"] and order.predecessors("d") == ["a", "b", "c"]
+  expect order.predecessors("a") == []
+  expect order.successors("x") fails UnknownNode { node: "x" }
+  expect order.predecessors("x") fails UnknownNode { node: "x" }
+}

@@ -57,3 +57,20 @@ fn Dag.move_ahead(edit self, from: Size, to: Size) fails Blocked {
 
   reorder(edit @ranks, early, late)
 }
+
+// Returns false if there was no such edge.
+pub fn Dag.remove_edge(edit self, from: Size, to: Size) -> Bool {
+  @predecessors[to].swap_remove(from)
+  @successors[from].swap_remove(to)
+}
+
+// Removes every edge into or out of a vertex.
+pub fn Dag.isolate(edit self, vertex: Size) {
+  unlink(edit @predecessors, replace(edit @successors[vertex], Set()), vertex)
+  unlink(edit @successors, replace(edit @predecessors[vertex], Set()), vertex)
+}
+
+// Removes the link that each of the neighbors has to a vertex.
+fn unlink(edit links: [Set<Size>], neighbors: Set<Size>, vertex: Size) {
+  for neighbor in neighbors { links[neighbor].swap_remove(vertex) }
+}
