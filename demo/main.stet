@@ -1,0 +1,56 @@
+// A small spreadsheet, in which each cell is a number plus the sum of some other cells. The order
+// says how to recalculate it, and rejects circular formulas.
+import topo_order { TopoOrder }
+
+data Formula { number: Int = 0, inputs: List<Text> = [] }
+
+// An edge goes from each of a formula's inputs to the cell that holds it.
+type Sheet { formulas: Map<Text, Formula> = Map(), order: TopoOrder<Text, Text> }
+
+// Gives a cell a new formula. If that's circular, it fails, and the cell keeps its old one.
+fn Sheet.set(edit self, cell: Text, take formula: Formula) {
+  old_inputs = @formulas.get(cell)?.inputs else []
+  @set_inputs(cell, formula.inputs) catch cycle {
+    @set_inputs(cell, old_inputs)
+    fail cycle
+  }
+
+  @formulas[cell] = formula
+}
+
+fn Sheet.set_inputs(edit self, cell: Text, inputs: [Text]) {
+  @order.add_node(cell)
+  for input in @order.predecessors(cell) { @order.remove_edge(input, cell) }
+  for input in inputs { @order.add_edge(input, cell) }
+}
+
+// One pass is enough, since a cell's inputs all come before it.
+fn Sheet.recalculate(self) -> Map<Text, Int> {
+  var values = Map<Text, Int>()
+  for cell in @order.nodes() {
+    formula = @formulas.get(cell) else Formula {}
+    value = formula.number + formula.inputs.sum(input => values[input])
+    values[cell] = value
+  }
+
+  values
+}
+
+fn Sheet.print(self) {
+  Console.print(@recalculate().map((cell, value) => "{cell} = {value}").join(", "))
+}
+
+fn main() {
+  var sheet = Sheet { order: topo_order.new<Text>() }
+  sheet.set("total", Formula { inputs: ["goods", "shipping"] })
+  sheet.set("goods", Formula { inputs: ["tea", "cups"] })
+  sheet.set("tea", Formula { number: 12 })
+  sheet.set("cups", Formula { number: 30 })
+  sheet.set("shipping", Formula { number: 5 })
+  sheet.print()
+
+  sheet.set("tea", Formula { inputs: ["total"] }) catch e { Console.print("refused: {e}") }
+
+  sheet.set("cups", Formula { number: 20, inputs: ["shipping"] })
+  sheet.print()
+}
