@@ -1,8 +1,14 @@
 // A directed acyclic graph of numbered vertices, kept in topological order by the algorithm of
 // Pearce and Kelly, "A Dynamic Topological Sort Algorithm for Directed Acyclic Graphs" (2006).
 
+part dag_lemmas
+
 import ./reorder { reorder }
 import ./search { search }
+import ./terms {
+  are_distinct, are_mirrored, grows_from, is_closed, is_link, is_path, lies_between,
+  moves_only_between, point_forward, stay_in_range,
+}
 
 // A vertex with a lower rank comes earlier. Ranks may have gaps, so a vertex can join either end of
 // the order without disturbing the others.
@@ -14,18 +20,40 @@ pub type Dag {
   // Every rank that has been given out is between -reach and reach.
   reach: Int = 0,
 }
+  claim @successors.size == @ranks.size and @predecessors.size == @ranks.size
+  claim stay_in_range(@successors) and stay_in_range(@predecessors)
+  claim are_mirrored(@successors, @predecessors)
+  claim are_distinct(@ranks)
+  claim @reach >= 0 and every rank in @ranks { -@reach <= rank <= @reach }
+  claim point_forward(@successors, @ranks)
 
 pub type End = first | last
 
 // The existing edges that lead from a refused edge's target back to its source.
 pub data Blocked { path: List<Size> }
 
-pub fn Dag.new() -> Dag { Dag {} }
+pub fn Dag.new() -> Dag {
+  claim result.ranks.size == 0
+
+  Dag {}
+}
 
 pub fn Dag.has_edge(self, from: Size, to: Size) -> Bool { @successors[from].has(to) }
 
 // Puts a vertex that has no edges at one end of the order. It may be the next new vertex.
 pub fn Dag.place(edit self, vertex: Size, end: End) {
+  proved require vertex <= @ranks.size and @is_isolated(vertex)
+  claim @ranks.size == max(old @ranks.size, vertex + 1)
+  claim every a: Size {
+    every b: Size { @links(a, b) == (old self).links(a, b) }
+  }
+
+  claim every other in 0..old @ranks.size {
+    other == vertex
+      or (@ranks[other] == (old @ranks)[other]
+        and (@ranks[vertex] < @ranks[other]) == (end is :first))
+  }
+
   @reach += 1
   rank = if end is :first { -@reach } else { @reach }
   if vertex < @ranks.size {
@@ -39,6 +67,22 @@ pub fn Dag.place(edit self, vertex: Size, end: End) {
 
 // Returns false if the edge was already there.
 pub fn Dag.add_edge(edit self, from: Size, to: Size) -> Bool fails Blocked {
+  proved require from < @ranks.size and to < @ranks.size
+  claim terminates
+  claim if fails { identical(self, old self) }
+  claim if fails Blocked { path } { is_path(@successors, path, to, from) }
+  claim if succeeds { result == not (old self).links(from, to) }
+  claim if succeeds {
+    every a: Size {
+      every b: Size {
+        @links(a, b) == ((old self).links(a, b) or (a == from and b == to))
+      }
+    }
+  }
+
+  claim if (old @ranks)[from] < (old @ranks)[to] { succeeds and @ranks == old @ranks }
+  claim moves_only_between(old @ranks, @ranks, from, to)
+
   if @ranks[from] >= @ranks[to] { @move_ahead(from, to) }
   @predecessors[to].add(from)
   @successors[from].add(to)
@@ -46,31 +90,81 @@ pub fn Dag.add_edge(edit self, from: Size, to: Size) -> Bool fails Blocked {
 
 // Moves from, and what leads to it, ahead of to, and what that leads to.
 fn Dag.move_ahead(edit self, from: Size, to: Size) fails Blocked {
+  proved require from < @ranks.size and to < @ranks.size and @ranks[from] >= @ranks[to]
+  claim terminates
+  claim if fails { identical(self, old self) }
+  claim if fails Blocked { path } { is_path(@successors, path, to, from) }
+  claim identical(@successors, old @successors) and identical(@predecessors, old @predecessors)
+  claim moves_only_between(old @ranks, @ranks, from, to)
+  claim if succeeds { @ranks[from] < @ranks[to] }
+
   late = match search(@successors, @ranks, to, from) {
     :path(path) => fail Blocked { path }
     :region(region) => region
   }
 
-  :region(early) = search(@predecessors, @ranks, from, to) else {
-    panic("the forward search would have found this path")
-  }
+  backward = search(@predecessors, @ranks, from, to)
+  proof if backward is :path(path) { no_way_back(self, late, path, from, to) }
 
+  // This shows that the panic can't happen.
+  prove backward is :region(_)
+  :region(early) = backward else { panic("the forward search would have found this path") }
+
+  proof regions_are_apart(self, early, late, from, to, early.size)
   reorder(edit @ranks, early, late)
 }
 
 // Returns false if there was no such edge.
 pub fn Dag.remove_edge(edit self, from: Size, to: Size) -> Bool {
+  proved require from < @ranks.size and to < @ranks.size
+  claim result == (old self).links(from, to) and @ranks == old @ranks
+  claim every a: Size {
+    every b: Size {
+      @links(a, b) == ((old self).links(a, b) and not (a == from and b == to))
+    }
+  }
+
   @predecessors[to].swap_remove(from)
   @successors[from].swap_remove(to)
 }
 
 // Removes every edge into or out of a vertex.
 pub fn Dag.isolate(edit self, vertex: Size) {
+  proved require vertex < @ranks.size
+  claim @ranks == old @ranks
+  claim every a: Size {
+    every b: Size {
+      @links(a, b) == ((old self).links(a, b) and a != vertex and b != vertex)
+    }
+  }
+
   unlink(edit @predecessors, replace(edit @successors[vertex], Set()), vertex)
   unlink(edit @successors, replace(edit @predecessors[vertex], Set()), vertex)
 }
 
 // Removes the link that each of the neighbors has to a vertex.
 fn unlink(edit links: [Set<Size>], neighbors: Set<Size>, vertex: Size) {
-  for neighbor in neighbors { links[neighbor].swap_remove(vertex) }
+  proved require every neighbor in neighbors { neighbor < links.size }
+  claim every a in 0..links.size {
+    every b: Size {
+      links[a].has(b) == ((old links)[a].has(b) and not (b == vertex and neighbors.has(a)))
+    }
+  }
+
+  for neighbor in neighbors {
+    invariant every a in 0..links.size {
+      every b: Size {
+        links[a].has(b)
+          == ((old links)[a].has(b) and not (b == vertex and neighbors.has(a) and not _rest.has(a)))
+      }
+    }
+
+    links[neighbor].swap_remove(vertex)
+  }
+}
+
+pub spec fn Dag.links(self, from: Size, to: Size) -> Bool { is_link(@successors, from, to) }
+
+pub spec fn Dag.is_isolated(self, vertex: Size) -> Bool {
+  every other: Size { not @links(vertex, other) and not @links(other, vertex) }
 }

@@ -1,18 +1,59 @@
 // The reordering of the Pearce-Kelly algorithm, in which two groups of vertices share out the
 // ranks that they already hold, so that no other vertex has to move.
 
+import ./terms { are_distinct }
+
 // Puts all of early before all of late, and keeps the order within each group.
 pub fn reorder(edit ranks: [Int], take early: List<Size>, take late: List<Size>) {
+  spec was = old ranks
+  spec ahead = old early
+  spec behind = old late
+
+  proved require are_groups(ranks, early, late)
+  claim trades_ranks(was, ranks, ahead, behind)
+
   early.sort_by_int(vertex => ranks[vertex])
   late.sort_by_int(vertex => ranks[vertex])
+  prove are_groups(ranks, early, late)
+  prove every vertex: Size {
+    early.has(vertex) == ahead.has(vertex) and late.has(vertex) == behind.has(vertex)
+  }
+
   pool = merge(early.map(vertex => ranks[vertex]), late.map(vertex => ranks[vertex]))
-  for at, vertex in early + late { ranks[vertex] = pool[at] }
+  spec movers = early + late
+  for at, vertex in early[..] + late[..] {
+    invariant every k in 0..at { ranks[movers[k]] == pool[k] }
+    invariant every other in 0..ranks.size { movers.has(other) or ranks[other] == was[other] }
+
+    ranks[vertex] = pool[at]
+  }
+
+  prove every k in 0..early.size { ranks[early[k]] == pool[k] }
+  prove every k in 0..late.size { ranks[late[k]] == pool[early.size + k] }
+  prove trades_ranks(was, ranks, early, late)
 }
 
 // Joins two ascending lists into one.
 fn merge(left: [Int], right: [Int]) -> List<Int> {
+  proved require ascends(left) and ascends(right) and every rank in left { not right.has(rank) }
+  claim ascends(result) and result.size == left.size + right.size
+  claim every rank in result { left.has(rank) or right.has(rank) }
+  claim every k in 0..left.size { result[k] <= left[k] }
+  claim every k in 0..right.size { result[left.size + k] >= right[k] }
+
   var merged = List<Int>(), i: Size = 0, j: Size = 0
   while i < left.size or j < right.size {
+    invariant i <= left.size and j <= right.size and merged.size == i + j and ascends(merged)
+    invariant every rank in merged { left.has(rank) or right.has(rank) }
+    invariant every rank in merged {
+      (i == left.size or rank < left[i]) and (j == right.size or rank < right[j])
+    }
+
+    invariant every k in 0..min(left.size, merged.size) { merged[k] <= left[k] }
+    invariant every k in left.size..merged.size { merged[k] >= right[k - left.size] }
+    invariant j == 0 or i == left.size or right[j - 1] < left[i]
+    decreases left.size + right.size - i - j
+
     if j == right.size or (i < left.size and left[i] < right[j]) {
       merged.push(left[i])
       i += 1
@@ -23,4 +64,49 @@ fn merge(left: [Int], right: [Int]) -> List<Int> {
   }
 
   merged
+}
+
+spec fn ascends(ranks: [Int]) -> Bool {
+  every j in 0..ranks.size {
+    every i in 0..j { ranks[i] < ranks[j] }
+  }
+}
+
+// No two vertices share a rank, and none is in the groups twice.
+spec fn are_groups(ranks: [Int], early: [Size], late: [Size]) -> Bool {
+  are_distinct(ranks)
+    and early.all_distinct(vertex => vertex)
+    and late.all_distinct(vertex => vertex)
+    and (every vertex in early { vertex < ranks.size and not late.has(vertex) })
+    and every vertex in late { vertex < ranks.size }
+}
+
+// All that reorder does, given the ranks before and after it. An early vertex can only move toward
+// the front, and a late one toward the back, which is why their edges to others still point
+// forward.
+spec fn trades_ranks(was: [Int], now: [Int], early: [Size], late: [Size]) -> Bool {
+  now.size == was.size
+    and are_distinct(now)
+    and (every a in early { a < was.size and now[a] <= was[a] })
+    and (every a in late { a < was.size and now[a] >= was[a] })
+    and (every a in early {
+      every b in late { now[a] < now[b] }
+    })
+    and (every a in early {
+      every b in early {
+        if was[a] < was[b] { now[a] < now[b] }
+      }
+    })
+    and (every a in late {
+      every b in late {
+        if was[a] < was[b] { now[a] < now[b] }
+      }
+    })
+    and every a in 0..was.size {
+      if early.has(a) or late.has(a) {
+        any b in early + late { now[a] == was[b] }
+      } else {
+        now[a] == was[a]
+      }
+    }
 }

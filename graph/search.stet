@@ -1,6 +1,8 @@
 // The search of the Pearce-Kelly algorithm, which never leaves the part of the order that lies
 // between two vertices.
 
+import ./terms { grows_from, is_closed, is_link, is_path, lies_between, stay_in_range }
+
 // A path runs from the start to the goal. If there is none, the region has every vertex that the
 // search reached, beginning with the start.
 pub type Found = path(List<Size>) | region(List<Size>)
@@ -8,15 +10,49 @@ pub type Found = path(List<Size>) | region(List<Size>)
 // Follows links from start, through the vertices that are ranked between start and goal. It goes
 // breadth first, so a path is as short as can be, and a long one needs no stack.
 pub fn search(links: [Set<Size>], ranks: [Int], start: Size, goal: Size) -> Found {
+  proved require links.size == ranks.size and stay_in_range(links)
+  proved require start < links.size and goal < links.size
+  claim terminates
+  claim if result is :path(path) { is_path(links, path, start, goal) }
+  claim if result is :region(region) {
+    grows_from(links, region, start)
+      and not region.has(goal)
+      and lies_between(ranks, region, start, goal)
+      and is_closed(links, ranks, region, start, goal)
+  }
+
   low = min(ranks[start], ranks[goal])
   high = max(ranks[start], ranks[goal])
 
   // The vertex queue[i] was first reached from the one at queue[parents[i]].
   var queue: List<Size> = [start], parents: List<Size> = [0], seen = Set.of(queue), at: Size = 0
   while at < queue.size {
+    invariant at <= queue.size and is_tree(links, queue, parents) and queue[0] == start
+    invariant lies_between(ranks, queue, start, goal)
+    invariant every other: Size { seen.has(other) == queue.has(other) }
+    invariant every i in 0..at {
+      queue[i] != goal and has_seen_all(links[queue[i]], ranks, low, high, seen)
+    }
+
+    decreases links.size - at
+
+    proof pigeonhole_in_range(queue, each => each, 0, links.size)
     vertex = queue[at]
-    if vertex == goal { return :path(path_to(at, queue, parents)) }
-    for next in links[vertex] {
+    if vertex == goal { return :path(path_to(at, queue, parents, proof_only(links))) }
+    neighbors = links[vertex]
+    for next in neighbors {
+      invariant every other in neighbors {
+        if not _rest.has(other) and low <= ranks[other] <= high { seen.has(other) }
+      }
+
+      invariant at < queue.size and queue[at] == vertex
+      invariant is_tree(links, queue, parents) and queue[0] == start
+      invariant lies_between(ranks, queue, start, goal)
+      invariant every other: Size { seen.has(other) == queue.has(other) }
+      invariant every i in 0..at {
+        queue[i] != goal and has_seen_all(links[queue[i]], ranks, low, high, seen)
+      }
+
       if low <= ranks[next] <= high and seen.add(next) {
         queue.push(next)
         parents.push(at)
@@ -30,13 +66,52 @@ pub fn search(links: [Set<Size>], ranks: [Int], start: Size, goal: Size) -> Foun
 }
 
 // Returns the vertices by which the search got from its start to queue[end].
-fn path_to(end: Size, queue: [Size], parents: [Size]) -> List<Size> {
+fn path_to(
+  end: Size,
+  queue: [Size],
+  parents: [Size],
+  links: ProofOnly<List<Set<Size>>>,
+) -> List<Size> {
+  proved require is_tree(links, queue, parents) and end < queue.size
+  claim is_path(links, result, queue[0], queue[end])
+
   var path: List<Size> = [queue[end]], at = end
   while at > 0 {
+    invariant at < queue.size
+      and path.size > 0
+      and path[0] == queue[end]
+      and path[path.size - 1] == queue[at]
+    invariant every vertex in path { vertex < links.size }
+    invariant every i in 1..path.size { links[path[i]].has(path[i - 1]) }
+    decreases at
+
     at = parents[at]
     path.push(queue[at])
   }
 
   path.reverse()
   path
+}
+
+// The queue has no repeats, and each vertex in it is linked to from its parent.
+spec fn is_tree(links: [Set<Size>], queue: [Size], parents: [Size]) -> Bool {
+  queue.size > 0
+    and parents.size == queue.size
+    and queue.all_distinct(vertex => vertex)
+    and (every vertex in queue { vertex < links.size })
+    and every i in 1..queue.size {
+      parents[i] < i and is_link(links, queue[parents[i]], queue[i])
+    }
+}
+
+spec fn has_seen_all(
+  vertices: Set<Size>,
+  ranks: [Int],
+  low: Int,
+  high: Int,
+  seen: Set<Size>,
+) -> Bool {
+  every vertex in vertices {
+    if ranks.get(vertex) is some(rank) and low <= rank <= high { seen.has(vertex) }
+  }
 }

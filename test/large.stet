@@ -1,9 +1,7 @@
 // Runs large graphs through each call, checks the answers, and prints how long each job took. Its
 // argument is the number of nodes.
 import random
-import topo_order { TopoOrder }
-
-type Order = TopoOrder<Int, Int>
+import topo_order
 
 fn check(holds: Bool, rule: Str) {
   if not holds { panic("broken: {rule}") }
