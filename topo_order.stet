@@ -12,6 +12,12 @@ pub type TopoOrder<Node: Owned + Copy, Id: Key + Owned + Copy> {
   table: NodeTable<Node, Id>,
   graph: Dag,
 }
+  claim @table.slot_count() == @graph.ranks.size
+  claim every a: Size {
+    every b: Size {
+      if @graph.links(a, b) { @table.is_used(a) and @table.is_used(b) }
+    }
+  }
 
 // Why an edge was refused. The nodes begin with that edge's two ends, and then follow existing
 // edges back to the first, as in [c, a, b, c]. An edge from a to itself gives [a, a].
@@ -110,6 +116,8 @@ pub fn TopoOrder.remove_node(edit self, node: Node) -> ignorable Bool {
 }
 
 fn TopoOrder.insert(edit self, node: Node, end: End) -> Size {
+  proved require not @has_node(node)
+
   slot = @table.insert(node)
   @graph.place(slot, end)
   slot
@@ -120,8 +128,23 @@ fn TopoOrder.known_slot(self, node: Node) -> Size fails UnknownNode<Node> {
 }
 
 fn TopoOrder.in_order(self, take slots: List<Size>) -> List<Node> {
+  proved require every slot in slots { @table.is_used(slot) }
+
   slots.sort_by_int(slot => @graph.ranks[slot])
   @nodes_at(slots)
 }
 
-fn TopoOrder.nodes_at(self, slots: [Size]) -> List<Node> { slots.map(slot => @table.node_at(slot)) }
+fn TopoOrder.nodes_at(self, slots: [Size]) -> List<Node> {
+  proved require every slot in slots { @table.is_used(slot) }
+  claim result.size == slots.size and every i, node in result { @table.slot_of(node) == slots[i] }
+
+  slots.map(slot => @table.node_at(slot))
+}
+
+// A method that a program never calls is proved for Int nodes. That needs a key function for Int to
+// exist, which this provides.
+fn new_for_ints() -> TopoOrder<Int, Int> {
+  claim result.size() == 0
+
+  new<Int>()
+}

@@ -7,6 +7,14 @@ pub type NodeTable<Node: Owned + Copy, Id: Key + Owned + Copy> {
   nodes: List<Node?>,
   vacant: List<Size>,
 }
+  claim every key, slot in @slots {
+    slot < @nodes.size and @nodes[slot] is some(node) and @key_of(node) == key
+  }
+  claim every slot, entry in @nodes {
+    if entry is some(node) { @slots.get(@key_of(node)) == slot }
+  }
+  claim every slot in @vacant { slot < @nodes.size and @nodes[slot] is none }
+  claim @vacant.all_distinct(slot => slot)
 
 pub fn NodeTable.new(take key_of: fn(Node) -> Id) -> NodeTable<Node, Id> {
   NodeTable { key_of, slots: Map(), nodes: [], vacant: [] }
@@ -19,13 +27,34 @@ pub fn NodeTable.is_same(self, a: Node, b: Node) -> Bool { @key_of(a) == @key_of
 pub fn NodeTable.slot_of(self, node: Node) -> Size? { try @slots.get(@key_of(node)) }
 
 pub fn NodeTable.node_at(self, slot: Size) -> read Node {
+  proved require @is_used(slot)
+  claim @slot_of(result) == slot
+
   @nodes[slot] else panic("the slot is in use")
 }
 
-pub fn NodeTable.used_slots(self) -> List<Size> { @slots.values() }
+pub fn NodeTable.used_slots(self) -> List<Size> {
+  claim result.size == @size() and result.all_distinct(slot => slot)
+  claim every slot: Size { result.has(slot) == @is_used(slot) }
+
+  @slots.values()
+}
 
 // Stores a node that isn't in the table, in a vacant slot or else in the next new one.
 pub fn NodeTable.insert(edit self, take node: Node) -> Size {
+  proved require @slot_of(node) is none
+  claim result <= (old self).slot_count() and not (old self).is_used(result)
+  claim @slot_count() == max((old self).slot_count(), result + 1)
+  claim every slot: Size {
+    @is_used(slot) == (slot == result or (old self).is_used(slot))
+  }
+
+  claim every a: Node {
+    @slot_of(a) == if @is_same(a, old node) { some(result) } else { (old self).slot_of(a) }
+  }
+
+  claim @has_keys_of(old self)
+
   slot = @vacant.pop() else @nodes.size
   @slots[@key_of(node)] = slot
   if slot == @nodes.size { @nodes.push(node) } else { @nodes[slot] = node }
@@ -34,8 +63,30 @@ pub fn NodeTable.insert(edit self, take node: Node) -> Size {
 
 // Returns the slot that the node had, or none if it wasn't in the table.
 pub fn NodeTable.remove(edit self, node: Node) -> Size? {
+  claim result == (old self).slot_of(node) and @slot_count() == (old self).slot_count()
+  claim every slot: Size {
+    @is_used(slot) == (result != slot and (old self).is_used(slot))
+  }
+
+  claim every a: Node {
+    @slot_of(a) == if @is_same(a, node) { none } else { (old self).slot_of(a) }
+  }
+
+  claim @has_keys_of(old self)
+
   slot = try @slots.swap_remove(@key_of(node))
   @nodes[slot] = none
   @vacant.push(slot)
   slot
+}
+
+// The number of slots, used or vacant.
+pub spec fn NodeTable.slot_count(self) -> Int { @nodes.size }
+
+pub spec fn NodeTable.is_used(self, slot: Size) -> Bool {
+  slot < @nodes.size and @nodes[slot] is not none
+}
+
+pub spec fn NodeTable.has_keys_of(self, other: NodeTable<Node, Id>) -> Bool {
+  identical(@key_of, other.key_of)
 }
