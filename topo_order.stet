@@ -12,11 +12,10 @@ pub type TopoOrder<Node: Owned + Copy, Id: Key + Owned + Copy> {
   table: NodeTable<Node, Id>,
   graph: Dag,
 }
+  claim every pub method { @table.has_keys_of(old @table) }
   claim @table.slot_count() == @graph.ranks.size
-  claim every a: Size {
-    every b: Size {
-      if @graph.links(a, b) { @table.is_used(a) and @table.is_used(b) }
-    }
+  claim every a: Size, b: Size {
+    if @graph.links(a, b) { @table.is_used(a) and @table.is_used(b) }
   }
 
 // Why an edge was refused. The nodes begin with that edge's two ends, and then follow existing
@@ -45,6 +44,8 @@ fn itself<Node: Owned + Copy>(node: Node) -> Node { node }
 pub fn keyed_by<Node: Owned + Copy, Id: Key + Owned + Copy>(
   take key_of: fn(Node) -> Id,
 ) -> TopoOrder<Node, Id> {
+  claim result.size() == 0 and every node: Node { not result.has_node(node) }
+
   TopoOrder { table: NodeTable.new(key_of), graph: Dag.new() }
 }
 
@@ -62,25 +63,52 @@ pub fn TopoOrder.has_edge(self, from: Node, to: Node) -> Bool {
 // Says whether a is earlier than b in the order as it stands. That needn't mean that b depends on
 // a.
 pub fn TopoOrder.comes_before(self, a: Node, b: Node) -> Bool fails UnknownNode<Node> {
+  claim succeeds == (@has_node(a) and @has_node(b))
+  claim if succeeds { result == @precedes(a, b) }
+
   @graph.ranks[@known_slot(a)] < @graph.ranks[@known_slot(b)]
 }
 
 // Lists all the nodes, so that every edge points forward.
-pub fn TopoOrder.nodes(self) -> List<Node> { @in_order(@table.used_slots()) }
+pub fn TopoOrder.nodes(self) -> List<Node> {
+  claim @is_in_order(result) and result.size == @size()
+  claim every node: Node { @has_node(node) == @lists(result, node) }
+
+  @in_order(@table.used_slots())
+}
 
 // Lists, in order, the nodes that this one has an edge to.
 pub fn TopoOrder.successors(self, node: Node) -> List<Node> fails UnknownNode<Node> {
+  claim succeeds == @has_node(node)
+  claim if succeeds {
+    @is_in_order(result) and every a: Node { @has_edge(node, a) == @lists(result, a) }
+  }
+
   @in_order(@graph.successors[@known_slot(node)].keys())
 }
 
 // Lists, in order, the nodes that have an edge to this one.
 pub fn TopoOrder.predecessors(self, node: Node) -> List<Node> fails UnknownNode<Node> {
+  claim succeeds == @has_node(node)
+  claim if succeeds {
+    @is_in_order(result) and every a: Node { @has_edge(a, node) == @lists(result, a) }
+  }
+
   @in_order(@graph.predecessors[@known_slot(node)].keys())
 }
 
 // Adds a node at the end of the order. If the same node is already there, it returns false, and
 // that one stays as it is.
 pub fn TopoOrder.add_node(edit self, node: Node) -> ignorable Bool {
+  claim result == not (old self).has_node(node)
+  claim every a: Node {
+    @has_node(a) == ((old self).has_node(a) or @is_same(a, node))
+  }
+
+  claim every a: Node, b: Node { @has_edge(a, b) == (old self).has_edge(a, b) }
+
+  claim @keeps_order_of(old self)
+
   if @has_node(node) { return false }
   _ = @insert(node, :last)
   true
@@ -89,6 +117,41 @@ pub fn TopoOrder.add_node(edit self, node: Node) -> ignorable Bool {
 // Adds an edge, and either end that's new, so that from comes before to. It returns false if the
 // edge was already there. If the edge would close a cycle, it fails and changes nothing.
 pub fn TopoOrder.add_edge(edit self, from: Node, to: Node) -> ignorable Bool fails Cycle<Node> {
+  claim terminates
+
+  // It's refused exactly when existing edges lead back from to to from, and then nothing changes.
+  claim if fails Cycle { nodes } {
+    nodes.size >= 2 and @is_same(nodes[0], from) and @is_path(nodes[1..], to, from)
+  }
+
+  claim if succeeds {
+    every path: List<Node> { not (old self).is_path(path, to, from) }
+  }
+
+  claim if fails { identical(self, old self) }
+
+  // Otherwise only this edge and its ends are added.
+  claim if succeeds { result == not (old self).has_edge(from, to) }
+  claim if succeeds {
+    every a: Node {
+      @has_node(a) == ((old self).has_node(a) or @is_same(a, from) or @is_same(a, to))
+    }
+  }
+
+  claim if succeeds {
+    every a: Node, b: Node {
+      @has_edge(a, b) == ((old self).has_edge(a, b) or (@is_same(a, from) and @is_same(b, to)))
+    }
+  }
+
+  // Only a backward edge moves anything, and then only the nodes between its ends.
+  claim (old self).precedes(to, from) or @keeps_order_of(old self)
+  claim every a: Node, b: Node {
+    if (old self).precedes(a, b) and ((old self).precedes(a, to) or (old self).precedes(from, b)) {
+      @precedes(a, b)
+    }
+  }
+
   known_source = @table.slot_of(from)
   known_target = @table.slot_of(to)
   if known_source is none and @table.is_same(from, to) { fail Cycle { nodes: [from, from] } }
@@ -96,13 +159,37 @@ pub fn TopoOrder.add_edge(edit self, from: Node, to: Node) -> ignorable Bool fai
   // A new node goes where the edge will point forward, so it causes no search and no refusal.
   source = known_source else @insert(from, if known_target is none { :last } else { :first })
   target = known_target else @insert(to, :last)
-  @graph.add_edge(source, target) catch Blocked { path } {
+  prove @table.slot_of(from) == source and @table.slot_of(to) == target
+  prove every a: Node, b: Node { @has_edge(a, b) == (old self).has_edge(a, b) }
+  prove @keeps_order_of(old self)
+  prove (old self).precedes(to, from) or @graph.ranks[source] <= @graph.ranks[target]
+  spec with_ends = self
+
+  is_new = @graph.add_edge(source, target) catch Blocked { path } {
     fail Cycle { nodes: @nodes_at([source] + path) }
   }
+
+  prove every a: Node, b: Node {
+    @has_edge(a, b) == (with_ends.has_edge(a, b) or (@is_same(a, from) and @is_same(b, to)))
+  }
+
+  prove every path: List<Node> { not (old self).is_path(path, to, from) } by {
+    paths_lead_forward(self, path, to, from)
+  }
+
+  is_new
 }
 
 // Removes an edge, or returns false if there was none. Its ends stay, and nothing moves.
 pub fn TopoOrder.remove_edge(edit self, from: Node, to: Node) -> ignorable Bool {
+  claim result == (old self).has_edge(from, to)
+  claim every a: Node { @has_node(a) == (old self).has_node(a) }
+  claim every a: Node, b: Node {
+    @has_edge(a, b) == ((old self).has_edge(a, b) and not (@is_same(a, from) and @is_same(b, to)))
+  }
+
+  claim @keeps_order_of(old self)
+
   source = @table.slot_of(from) else return false
   target = @table.slot_of(to) else return false
   @graph.remove_edge(source, target)
@@ -110,6 +197,17 @@ pub fn TopoOrder.remove_edge(edit self, from: Node, to: Node) -> ignorable Bool 
 
 // Removes a node and all its edges, or returns false if it wasn't there. Nothing else moves.
 pub fn TopoOrder.remove_node(edit self, node: Node) -> ignorable Bool {
+  claim result == (old self).has_node(node)
+  claim every a: Node {
+    @has_node(a) == ((old self).has_node(a) and not @is_same(a, node))
+  }
+
+  claim every a: Node, b: Node {
+    @has_edge(a, b) == ((old self).has_edge(a, b) and @has_node(a) and @has_node(b))
+  }
+
+  claim @keeps_order_of(old self)
+
   slot = @table.remove(node) else return false
   @graph.isolate(slot)
   true
@@ -117,6 +215,22 @@ pub fn TopoOrder.remove_node(edit self, node: Node) -> ignorable Bool {
 
 fn TopoOrder.insert(edit self, node: Node, end: End) -> Size {
   proved require not @has_node(node)
+  claim @table.has_keys_of(old @table)
+    and not (old @table).is_used(result)
+    and @table.is_used(result)
+  claim every a: Node {
+    @table.slot_of(a) == if @is_same(a, node) { some(result) } else { (old @table).slot_of(a) }
+  }
+
+  claim every a: Size, b: Size { @graph.links(a, b) == (old @graph).links(a, b) }
+
+  claim every slot: Size {
+    if (old @table).is_used(slot) {
+      @table.is_used(slot)
+        and @graph.ranks[slot] == (old @graph.ranks)[slot]
+        and (@graph.ranks[result] < @graph.ranks[slot]) == (end is :first)
+    }
+  }
 
   slot = @table.insert(node)
   @graph.place(slot, end)
@@ -128,7 +242,11 @@ fn TopoOrder.known_slot(self, node: Node) -> Size fails UnknownNode<Node> {
 }
 
 fn TopoOrder.in_order(self, take slots: List<Size>) -> List<Node> {
-  proved require every slot in slots { @table.is_used(slot) }
+  proved require slots.all_distinct(slot => slot) and every slot in slots { @table.is_used(slot) }
+  claim @is_in_order(result) and result.size == old slots.size
+  claim every node: Node {
+    @lists(result, node) == (@table.slot_of(node) is some(slot) and (old slots).has(slot))
+  }
 
   slots.sort_by_int(slot => @graph.ranks[slot])
   @nodes_at(slots)
@@ -139,6 +257,66 @@ fn TopoOrder.nodes_at(self, slots: [Size]) -> List<Node> {
   claim result.size == slots.size and every i, node in result { @table.slot_of(node) == slots[i] }
 
   slots.map(slot => @table.node_at(slot))
+}
+
+// The claims above use these terms, which are never compiled.
+
+// Whether two nodes have the same key.
+pub spec fn TopoOrder.is_same(self, a: Node, b: Node) -> Bool { @table.is_same(a, b) }
+
+// Whether both nodes are in the order, and a is earlier.
+pub spec fn TopoOrder.precedes(self, a: Node, b: Node) -> Bool {
+  @table.slot_of(a) is some(i)
+    and @table.slot_of(b) is some(j)
+    and @graph.ranks[i] < @graph.ranks[j]
+}
+
+pub spec fn TopoOrder.lists(self, nodes: [Node], node: Node) -> Bool {
+  nodes.any(listed => @is_same(listed, node))
+}
+
+pub spec fn TopoOrder.is_in_order(self, nodes: [Node]) -> Bool {
+  every j in 0..nodes.size {
+    every i in 0..j { @precedes(nodes[i], nodes[j]) }
+  }
+}
+
+// Whether these nodes lead along edges from start to goal. One node alone leads to itself.
+pub spec fn TopoOrder.is_path(self, nodes: [Node], start: Node, goal: Node) -> Bool {
+  nodes.size > 0
+    and @is_same(nodes[0], start)
+    and @is_same(nodes[nodes.size - 1], goal)
+    and every i in 1..nodes.size { @has_edge(nodes[i - 1], nodes[i]) }
+}
+
+// Whether any two nodes that are in both orders come the same way round.
+pub spec fn TopoOrder.keeps_order_of(self, earlier: TopoOrder<Node, Id>) -> Bool {
+  every a: Node, b: Node {
+    if earlier.precedes(a, b) and @has_node(a) and @has_node(b) { @precedes(a, b) }
+  }
+}
+
+// In every order that can be built, every edge points forward.
+pub proof fn edges_point_forward<Node: Owned + Copy, Id: Key + Owned + Copy>(
+  order: TopoOrder<Node, Id>,
+  from: Node,
+  to: Node,
+) {
+  claim if order.has_edge(from, to) { order.precedes(from, to) and not order.precedes(to, from) }
+}
+
+// A path never leads back to an earlier node.
+pub proof fn paths_lead_forward<Node: Owned + Copy, Id: Key + Owned + Copy>(
+  order: TopoOrder<Node, Id>,
+  path: [Node],
+  start: Node,
+  goal: Node,
+) {
+  claim if order.is_path(path, start, goal) and path.size > 1 { order.precedes(start, goal) }
+
+  if order.is_path(path, start, goal) {
+    prove every i in 1..path.size { order.precedes(path[0], path[i]) }
+  }
 }
 
 // A method that a program never calls is proved for Int nodes. That needs a key function for Int to

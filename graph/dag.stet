@@ -44,9 +44,7 @@ pub fn Dag.has_edge(self, from: Size, to: Size) -> Bool { @successors[from].has(
 pub fn Dag.place(edit self, vertex: Size, end: End) {
   proved require vertex <= @ranks.size and @is_isolated(vertex)
   claim @ranks.size == max(old @ranks.size, vertex + 1)
-  claim every a: Size {
-    every b: Size { @links(a, b) == (old self).links(a, b) }
-  }
+  claim every a: Size, b: Size { @links(a, b) == (old self).links(a, b) }
 
   claim every other in 0..old @ranks.size {
     other == vertex
@@ -73,10 +71,8 @@ pub fn Dag.add_edge(edit self, from: Size, to: Size) -> Bool fails Blocked {
   claim if fails Blocked { path } { is_path(@successors, path, to, from) }
   claim if succeeds { result == not (old self).links(from, to) }
   claim if succeeds {
-    every a: Size {
-      every b: Size {
-        @links(a, b) == ((old self).links(a, b) or (a == from and b == to))
-      }
+    every a: Size, b: Size {
+      @links(a, b) == ((old self).links(a, b) or (a == from and b == to))
     }
   }
 
@@ -118,10 +114,8 @@ fn Dag.move_ahead(edit self, from: Size, to: Size) fails Blocked {
 pub fn Dag.remove_edge(edit self, from: Size, to: Size) -> Bool {
   proved require from < @ranks.size and to < @ranks.size
   claim result == (old self).links(from, to) and @ranks == old @ranks
-  claim every a: Size {
-    every b: Size {
-      @links(a, b) == ((old self).links(a, b) and not (a == from and b == to))
-    }
+  claim every a: Size, b: Size {
+    @links(a, b) == ((old self).links(a, b) and not (a == from and b == to))
   }
 
   @predecessors[to].swap_remove(from)
@@ -132,10 +126,8 @@ pub fn Dag.remove_edge(edit self, from: Size, to: Size) -> Bool {
 pub fn Dag.isolate(edit self, vertex: Size) {
   proved require vertex < @ranks.size
   claim @ranks == old @ranks
-  claim every a: Size {
-    every b: Size {
-      @links(a, b) == ((old self).links(a, b) and a != vertex and b != vertex)
-    }
+  claim every a: Size, b: Size {
+    @links(a, b) == ((old self).links(a, b) and a != vertex and b != vertex)
   }
 
   unlink(edit @predecessors, replace(edit @successors[vertex], Set()), vertex)

@@ -75,7 +75,10 @@ pub fn NodeTable.remove(edit self, node: Node) -> Size? {
   claim @has_keys_of(old self)
 
   slot = try @slots.swap_remove(@key_of(node))
+  prove every key, other in @slots { (old @slots).get(key) == other and other != slot }
+  prove every key, other in @slots { @nodes[other] is some(kept) and @key_of(kept) == key }
   @nodes[slot] = none
+  prove every _, other in @slots { identical(@nodes[other], (old @nodes)[other]) }
   @vacant.push(slot)
   slot
 }

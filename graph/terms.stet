@@ -72,9 +72,7 @@ pub spec fn moves_only_between(was: [Int], now: [Int], a: Size, b: Size) -> Bool
 }
 
 pub spec fn are_mirrored(successors: [Set<Size>], predecessors: [Set<Size>]) -> Bool {
-  every a: Size {
-    every b: Size { is_link(successors, a, b) == is_link(predecessors, b, a) }
-  }
+  every a: Size, b: Size { is_link(successors, a, b) == is_link(predecessors, b, a) }
 }
 
 pub spec fn point_forward(successors: [Set<Size>], ranks: [Int]) -> Bool {

@@ -1,0 +1,56 @@
+// This file is only here for its proofs, and the package's users can't import it. Its functions say
+// what a caller would see, so they also check that the package's own claims say enough.
+import ./topo_order { TopoOrder }
+
+// Only the id counts for lookup, so different values can be the same node.
+pub data Task { id: Int, title: Text }
+pub type Plan = TopoOrder<Task, Int>
+
+fn id_of(task: Task) -> Int { task.id }
+
+pub fn new_plan() -> Plan { topo_order.keyed_by(id_of) }
+
+// Nothing is listed before something that it depends on.
+pub fn list(plan: Plan) -> List<Task> {
+  claim every j in 0..result.size {
+    every i in 0..=j { not plan.has_edge(result[j], result[i]) }
+  }
+
+  plan.nodes()
+}
+
+// Nothing that depends on a task can be made its prerequisite, even by way of another.
+pub fn close_triangle(edit plan: Plan, a: Task, b: Task, c: Task) {
+  claim fails
+
+  plan.add_edge(a, b)
+  plan.add_edge(b, c)
+  prove plan.is_path([a, b, c], a, c)
+  plan.add_edge(c, a)
+}
+
+// A task can always be made to wait for one that has no prerequisites.
+pub fn wait_for_free_task(edit plan: Plan, free: Task, task: Task) {
+  claim if not (old plan).is_same(free, task)
+      and every a: Task { not (old plan).has_edge(a, free) } {
+    succeeds
+  }
+
+  plan.add_edge(free, task) catch cycle {
+    spec way_back = cycle.nodes[1..]
+    prove way_back.size == 1
+      or plan.has_edge(way_back[way_back.size - 2], way_back[way_back.size - 1])
+    prove way_back.size == 1 or plan.has_edge(way_back[way_back.size - 2], free)
+    fail cycle
+  }
+}
+
+// A task that's removed and added again comes back with no edges.
+pub fn start_over(edit plan: Plan, task: Task) {
+  claim every other: Task {
+    not plan.has_edge(task, other) and not plan.has_edge(other, task)
+  }
+
+  plan.remove_node(task)
+  plan.add_node(task)
+}
