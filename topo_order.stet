@@ -3,6 +3,9 @@
 
 pub module
 
+// Nothing in this package uses `proved require` or a `must` line. Either would make every program
+// that imports it repeat these proofs for its own key function, and be rejected if that can panic.
+
 import ./graph/dag { Blocked, Dag, End }
 import ./graph/node_table { NodeTable }
 
@@ -12,6 +15,7 @@ pub type TopoOrder<Node: Owned + Copy, Id: Key + Owned + Copy> {
   table: NodeTable<Node, Id>,
   graph: Dag,
 }
+  // The key function never changes, each slot has a vertex, and a vacant slot has no edges.
   claim every pub method { @table.has_keys_of(old @table) }
   claim @table.slot_count() == @graph.ranks.size
   claim every a: Size, b: Size {
@@ -214,7 +218,6 @@ pub fn TopoOrder.remove_node(edit self, node: Node) -> ignorable Bool {
 }
 
 fn TopoOrder.insert(edit self, node: Node, end: End) -> Size {
-  proved require not @has_node(node)
   claim @table.has_keys_of(old @table)
     and not (old @table).is_used(result)
     and @table.is_used(result)
@@ -242,8 +245,8 @@ fn TopoOrder.known_slot(self, node: Node) -> Size fails UnknownNode<Node> {
 }
 
 fn TopoOrder.in_order(self, take slots: List<Size>) -> List<Node> {
-  proved require slots.all_distinct(slot => slot) and every slot in slots { @table.is_used(slot) }
-  claim @is_in_order(result) and result.size == old slots.size
+  claim result.size == old slots.size
+  claim if (old slots).all_distinct(slot => slot) { @is_in_order(result) }
   claim every node: Node {
     @lists(result, node) == (@table.slot_of(node) is some(slot) and (old slots).has(slot))
   }
@@ -253,7 +256,6 @@ fn TopoOrder.in_order(self, take slots: List<Size>) -> List<Node> {
 }
 
 fn TopoOrder.nodes_at(self, slots: [Size]) -> List<Node> {
-  proved require every slot in slots { @table.is_used(slot) }
   claim result.size == slots.size and every i, node in result { @table.slot_of(node) == slots[i] }
 
   slots.map(slot => @table.node_at(slot))

@@ -40,9 +40,13 @@ pub fn Dag.new() -> Dag {
 
 pub fn Dag.has_edge(self, from: Size, to: Size) -> Bool { @successors[from].has(to) }
 
+fn Dag.is_isolated(self, vertex: Size) -> Bool {
+  vertex < @ranks.size and @successors[vertex].is_empty() and @predecessors[vertex].is_empty()
+}
+
 // Puts a vertex that has no edges at one end of the order. It may be the next new vertex.
 pub fn Dag.place(edit self, vertex: Size, end: End) {
-  proved require vertex <= @ranks.size and @is_isolated(vertex)
+  require vertex == @ranks.size or @is_isolated(vertex)
   claim @ranks.size == max(old @ranks.size, vertex + 1)
   claim every a: Size, b: Size { @links(a, b) == (old self).links(a, b) }
 
@@ -65,7 +69,7 @@ pub fn Dag.place(edit self, vertex: Size, end: End) {
 
 // Returns false if the edge was already there.
 pub fn Dag.add_edge(edit self, from: Size, to: Size) -> Bool fails Blocked {
-  proved require from < @ranks.size and to < @ranks.size
+  require from < @ranks.size, to < @ranks.size
   claim terminates
   claim if fails { identical(self, old self) }
   claim if fails Blocked { path } { is_path(@successors, path, to, from) }
@@ -86,7 +90,7 @@ pub fn Dag.add_edge(edit self, from: Size, to: Size) -> Bool fails Blocked {
 
 // Moves from, and what leads to it, ahead of to, and what that leads to.
 fn Dag.move_ahead(edit self, from: Size, to: Size) fails Blocked {
-  proved require from < @ranks.size and to < @ranks.size and @ranks[from] >= @ranks[to]
+  require from < @ranks.size, to < @ranks.size, @ranks[from] >= @ranks[to]
   claim terminates
   claim if fails { identical(self, old self) }
   claim if fails Blocked { path } { is_path(@successors, path, to, from) }
@@ -112,7 +116,7 @@ fn Dag.move_ahead(edit self, from: Size, to: Size) fails Blocked {
 
 // Returns false if there was no such edge.
 pub fn Dag.remove_edge(edit self, from: Size, to: Size) -> Bool {
-  proved require from < @ranks.size and to < @ranks.size
+  require from < @ranks.size, to < @ranks.size
   claim result == (old self).links(from, to) and @ranks == old @ranks
   claim every a: Size, b: Size {
     @links(a, b) == ((old self).links(a, b) and not (a == from and b == to))
@@ -124,7 +128,7 @@ pub fn Dag.remove_edge(edit self, from: Size, to: Size) -> Bool {
 
 // Removes every edge into or out of a vertex.
 pub fn Dag.isolate(edit self, vertex: Size) {
-  proved require vertex < @ranks.size
+  require vertex < @ranks.size
   claim @ranks == old @ranks
   claim every a: Size, b: Size {
     @links(a, b) == ((old self).links(a, b) and a != vertex and b != vertex)
@@ -136,7 +140,6 @@ pub fn Dag.isolate(edit self, vertex: Size) {
 
 // Removes the link that each of the neighbors has to a vertex.
 fn unlink(edit links: [Set<Size>], neighbors: Set<Size>, vertex: Size) {
-  proved require every neighbor in neighbors { neighbor < links.size }
   claim every a in 0..links.size {
     every b: Size {
       links[a].has(b) == ((old links)[a].has(b) and not (b == vertex and neighbors.has(a)))
@@ -156,7 +159,3 @@ fn unlink(edit links: [Set<Size>], neighbors: Set<Size>, vertex: Size) {
 }
 
 pub spec fn Dag.links(self, from: Size, to: Size) -> Bool { is_link(@successors, from, to) }
-
-pub spec fn Dag.is_isolated(self, vertex: Size) -> Bool {
-  every other: Size { not @links(vertex, other) and not @links(other, vertex) }
-}

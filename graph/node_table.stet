@@ -27,7 +27,6 @@ pub fn NodeTable.is_same(self, a: Node, b: Node) -> Bool { @key_of(a) == @key_of
 pub fn NodeTable.slot_of(self, node: Node) -> Size? { try @slots.get(@key_of(node)) }
 
 pub fn NodeTable.node_at(self, slot: Size) -> read Node {
-  proved require @is_used(slot)
   claim @slot_of(result) == slot
 
   @nodes[slot] else panic("the slot is in use")
@@ -42,7 +41,7 @@ pub fn NodeTable.used_slots(self) -> List<Size> {
 
 // Stores a node that isn't in the table, in a vacant slot or else in the next new one.
 pub fn NodeTable.insert(edit self, take node: Node) -> Size {
-  proved require @slot_of(node) is none
+  require @slot_of(node) is none
   claim result <= (old self).slot_count() and not (old self).is_used(result)
   claim @slot_count() == max((old self).slot_count(), result + 1)
   claim every slot: Size {

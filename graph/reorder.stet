@@ -8,50 +8,64 @@ pub fn reorder(edit ranks: [Int], take early: List<Size>, take late: List<Size>)
   spec was = old ranks
   spec ahead = old early
   spec behind = old late
+  spec is_valid = are_groups(was, ahead, behind)
 
-  proved require are_groups(ranks, early, late)
-  claim trades_ranks(was, ranks, ahead, behind)
+  claim if is_valid { trades_ranks(was, ranks, ahead, behind) }
 
   early.sort_by_int(vertex => ranks[vertex])
   late.sort_by_int(vertex => ranks[vertex])
-  prove are_groups(ranks, early, late)
   prove every vertex: Size {
     early.has(vertex) == ahead.has(vertex) and late.has(vertex) == behind.has(vertex)
   }
 
+  prove if is_valid { are_groups(ranks, early, late) }
+
   pool = merge(early.map(vertex => ranks[vertex]), late.map(vertex => ranks[vertex]))
+  prove if is_valid { ascends(pool) }
   spec movers = early + late
   for at, vertex in early[..] + late[..] {
-    invariant every k in 0..at { ranks[movers[k]] == pool[k] }
+    invariant if is_valid {
+      every k in 0..at { ranks[movers[k]] == pool[k] }
+    }
+
     invariant every other in 0..ranks.size { movers.has(other) or ranks[other] == was[other] }
 
     ranks[vertex] = pool[at]
   }
 
-  prove every k in 0..early.size { ranks[early[k]] == pool[k] }
-  prove every k in 0..late.size { ranks[late[k]] == pool[early.size + k] }
-  prove trades_ranks(was, ranks, early, late)
+  prove if is_valid {
+    every k in 0..early.size { ranks[early[k]] == pool[k] }
+  }
+
+  prove if is_valid {
+    every k in 0..late.size { ranks[late[k]] == pool[early.size + k] }
+  }
+
+  prove if is_valid { trades_ranks(was, ranks, early, late) }
 }
 
 // Joins two ascending lists into one.
 fn merge(left: [Int], right: [Int]) -> List<Int> {
-  proved require ascends(left) and ascends(right) and every rank in left { not right.has(rank) }
-  claim ascends(result) and result.size == left.size + right.size
+  spec is_valid = ascends(left) and ascends(right) and every rank in left { not right.has(rank) }
+
+  claim result.size == left.size + right.size
   claim every rank in result { left.has(rank) or right.has(rank) }
-  claim every k in 0..left.size { result[k] <= left[k] }
-  claim every k in 0..right.size { result[left.size + k] >= right[k] }
+  claim if is_valid { ascends(result) and brackets(left, result, right) }
 
   var merged = List<Int>(), i: Size = 0, j: Size = 0
   while i < left.size or j < right.size {
-    invariant i <= left.size and j <= right.size and merged.size == i + j and ascends(merged)
+    invariant i <= left.size and j <= right.size and merged.size == i + j
     invariant every rank in merged { left.has(rank) or right.has(rank) }
-    invariant every rank in merged {
-      (i == left.size or rank < left[i]) and (j == right.size or rank < right[j])
+    invariant if is_valid { ascends(merged) and brackets(left, merged, right) }
+    invariant if is_valid and i < left.size {
+      every rank in merged { rank < left[i] }
     }
 
-    invariant every k in 0..min(left.size, merged.size) { merged[k] <= left[k] }
-    invariant every k in left.size..merged.size { merged[k] >= right[k - left.size] }
-    invariant j == 0 or i == left.size or right[j - 1] < left[i]
+    invariant if is_valid and j < right.size {
+      every rank in merged { rank < right[j] }
+    }
+
+    invariant if is_valid and i < left.size and j > 0 { right[j - 1] < left[i] }
     decreases left.size + right.size - i - j
 
     if j == right.size or (i < left.size and left[i] < right[j]) {
@@ -64,6 +78,13 @@ fn merge(left: [Int], right: [Int]) -> List<Int> {
   }
 
   merged
+}
+
+// Set beside left + right, merged is no higher where left is, and no lower where right is.
+spec fn brackets(left: [Int], merged: [Int], right: [Int]) -> Bool {
+  merged.size <= left.size + right.size
+    and (every k in 0..min(left.size, merged.size) { merged[k] <= left[k] })
+    and every k in left.size..merged.size { merged[k] >= right[k - left.size] }
 }
 
 spec fn ascends(ranks: [Int]) -> Bool {

@@ -1,7 +1,7 @@
 // The search of the Pearce-Kelly algorithm, which never leaves the part of the order that lies
 // between two vertices.
 
-import ./terms { grows_from, is_closed, is_link, is_path, lies_between, stay_in_range }
+import ./terms { grows_from, is_closed, is_link, is_path, lies_between }
 
 // A path runs from the start to the goal. If there is none, the region has every vertex that the
 // search reached, beginning with the start.
@@ -10,8 +10,7 @@ pub type Found = path(List<Size>) | region(List<Size>)
 // Follows links from start, through the vertices that are ranked between start and goal. It goes
 // breadth first, so a path is as short as can be, and a long one needs no stack.
 pub fn search(links: [Set<Size>], ranks: [Int], start: Size, goal: Size) -> Found {
-  proved require links.size == ranks.size and stay_in_range(links)
-  proved require start < links.size and goal < links.size
+  require links.size == ranks.size, start < links.size, goal < links.size
   claim terminates
   claim if result is :path(path) { is_path(links, path, start, goal) }
   claim if result is :region(region) {
@@ -38,7 +37,7 @@ pub fn search(links: [Set<Size>], ranks: [Int], start: Size, goal: Size) -> Foun
 
     proof pigeonhole_in_range(queue, each => each, 0, links.size)
     vertex = queue[at]
-    if vertex == goal { return :path(path_to(at, queue, parents, proof_only(links))) }
+    if vertex == goal { return :path(path_to(at, queue, parents)) }
     neighbors = links[vertex]
     for next in neighbors {
       invariant every other in neighbors {
@@ -66,23 +65,19 @@ pub fn search(links: [Set<Size>], ranks: [Int], start: Size, goal: Size) -> Foun
 }
 
 // Returns the vertices by which the search got from its start to queue[end].
-fn path_to(
-  end: Size,
-  queue: [Size],
-  parents: [Size],
-  links: ProofOnly<List<Set<Size>>>,
-) -> List<Size> {
-  proved require is_tree(links, queue, parents) and end < queue.size
-  claim is_path(links, result, queue[0], queue[end])
+fn path_to(end: Size, queue: [Size], parents: [Size]) -> List<Size> {
+  require end < queue.size, parents.size == queue.size
+  require every i in 1..parents.size { parents[i] < i }
+  claim result.size > 0 and result[0] == queue[0] and result[result.size - 1] == queue[end]
+  claim every vertex in result { queue.has(vertex) }
+  claim every i in 1..result.size { is_parent(queue, parents, result[i - 1], result[i]) }
 
   var path: List<Size> = [queue[end]], at = end
   while at > 0 {
-    invariant at < queue.size
-      and path.size > 0
-      and path[0] == queue[end]
-      and path[path.size - 1] == queue[at]
-    invariant every vertex in path { vertex < links.size }
-    invariant every i in 1..path.size { links[path[i]].has(path[i - 1]) }
+    invariant at < queue.size and path.size > 0
+    invariant path[0] == queue[end] and path[path.size - 1] == queue[at]
+    invariant every vertex in path { queue.has(vertex) }
+    invariant every i in 1..path.size { is_parent(queue, parents, path[i], path[i - 1]) }
     decreases at
 
     at = parents[at]
@@ -91,6 +86,12 @@ fn path_to(
 
   path.reverse()
   path
+}
+
+spec fn is_parent(queue: [Size], parents: [Size], parent: Size, child: Size) -> Bool {
+  any i in 1..min(queue.size, parents.size) {
+    queue[i] == child and queue.get(parents[i]) == parent
+  }
 }
 
 // The queue has no repeats, and each vertex in it is linked to from its parent.
