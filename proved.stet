@@ -12,6 +12,7 @@ pub fn new_plan() -> Plan { topo_order.keyed_by(id_of) }
 
 // Nothing is listed before something that it depends on.
 pub fn list(plan: Plan) -> List<Task> {
+  claim result.size == plan.size()
   claim every j in 0..result.size {
     every i in 0..=j { not plan.has_edge(result[j], result[i]) }
   }
@@ -40,7 +41,6 @@ pub fn wait_for_free_task(edit plan: Plan, free: Task, task: Task) {
     spec way_back = cycle.nodes[1..]
     prove way_back.size == 1
       or plan.has_edge(way_back[way_back.size - 2], way_back[way_back.size - 1])
-    prove way_back.size == 1 or plan.has_edge(way_back[way_back.size - 2], free)
     fail cycle
   }
 }

@@ -64,8 +64,7 @@ pub fn TopoOrder.has_edge(self, from: Node, to: Node) -> Bool {
     and @graph.has_edge(source, target)
 }
 
-// Says whether a is earlier than b in the order as it stands. That needn't mean that b depends on
-// a.
+// Says whether a is earlier than b in the current order, which it may be with no path between them.
 pub fn TopoOrder.comes_before(self, a: Node, b: Node) -> Bool fails UnknownNode<Node> {
   claim succeeds == (@has_node(a) and @has_node(b))
   claim if succeeds { result == @precedes(a, b) }
@@ -98,7 +97,12 @@ pub fn TopoOrder.predecessors(self, node: Node) -> List<Node> fails UnknownNode<
     @is_in_order(result) and every a: Node { @has_edge(a, node) == @lists(result, a) }
   }
 
-  @in_order(@graph.predecessors[@known_slot(node)].keys())
+  slot = @known_slot(node)
+  sources = @graph.predecessors[slot].keys()
+
+  // An edge is looked up by its source, so this relies on the two directions agreeing.
+  prove every source: Size { sources.has(source) == @graph.links(source, slot) }
+  @in_order(sources)
 }
 
 // Adds a node at the end of the order. If the same node is already there, it returns false, and
@@ -123,7 +127,7 @@ pub fn TopoOrder.add_node(edit self, node: Node) -> ignorable Bool {
 pub fn TopoOrder.add_edge(edit self, from: Node, to: Node) -> ignorable Bool fails Cycle<Node> {
   claim terminates
 
-  // It's refused exactly when existing edges lead back from to to from, and then nothing changes.
+  // It's refused exactly when existing edges lead back to its source, and then nothing changes.
   claim if fails Cycle { nodes } {
     nodes.size >= 2 and @is_same(nodes[0], from) and @is_path(nodes[1..], to, from)
   }

@@ -2,14 +2,6 @@
 
 part of dag
 
-// Ranks rise along a path, so none leads back to where it began.
-pub proof fn ranks_rise(dag: Dag, path: [Size], start: Size, goal: Size) {
-  require is_path(dag.successors, path, start, goal)
-  claim dag.ranks[start] + path.size - 1 <= dag.ranks[goal]
-
-  prove every i in 0..path.size { dag.ranks[start] + i <= dag.ranks[path[i]] }
-}
-
 // If the backward search found a path, the forward one would have reached its goal along it.
 proof fn no_way_back(dag: Dag, late: [Size], path: [Size], from: Size, to: Size) {
   require is_path(dag.predecessors, path, from, to), late.has(to)

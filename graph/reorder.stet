@@ -55,7 +55,8 @@ fn merge(left: [Int], right: [Int]) -> List<Int> {
   var merged = List<Int>(), i: Size = 0, j: Size = 0
   while i < left.size or j < right.size {
     invariant i <= left.size and j <= right.size and merged.size == i + j
-    invariant every rank in merged { left.has(rank) or right.has(rank) }
+
+    // What's merged so far is in order, and is lower than all that's still to come.
     invariant if is_valid { ascends(merged) and brackets(left, merged, right) }
     invariant if is_valid and i < left.size {
       every rank in merged { rank < left[i] }

@@ -74,10 +74,7 @@ fn path_to(end: Size, queue: [Size], parents: [Size]) -> List<Size> {
 
   var path: List<Size> = [queue[end]], at = end
   while at > 0 {
-    invariant at < queue.size and path.size > 0
     invariant path[0] == queue[end] and path[path.size - 1] == queue[at]
-    invariant every vertex in path { queue.has(vertex) }
-    invariant every i in 1..path.size { is_parent(queue, parents, path[i], path[i - 1]) }
     decreases at
 
     at = parents[at]

@@ -31,7 +31,7 @@ fn long_chain(size: Int) {
 }
 
 // Each of these edges has the rest of a chain beyond both its ends, so a search that strayed from
-// between them would take hours.
+// between them would take minutes in all, and not milliseconds.
 fn short_backward_edges(size: Int) {
   var order = topo_order.new<Int>()
   for n in 0..size { order.add_node(n) }
