@@ -16,3 +16,4 @@
 ## Other rules
 - A node from `add_node` goes last. So does a new end of an edge, except that a new source goes
   first if its target is already there.
+- A refused edge from an unknown node to itself doesn't add that node.
