@@ -14,6 +14,9 @@
 6. Adding a backward edge searches and moves only nodes between its ends.
 
 ## Other rules
+- The value that added a node is the one that comes back, in lists and in cycles, until the node is
+  removed. Any value with the same key names it, and doesn't replace it.
+- `UnknownNode` holds the value that was passed. If both nodes are unknown, it holds the first.
 - A node from `add_node` goes last. So does a new end of an edge, except that a new source goes
   first if its target is already there.
 - A refused edge from an unknown node to itself doesn't add that node.

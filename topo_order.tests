@@ -61,6 +61,20 @@ test "nodes with equal keys are the same node, and the first is kept" {
   expect plan.nodes() == [dig, pour]
 }
 
+test "any value with a node's key names it, and only removing the node lets another be stored" {
+  var plan = keyed_by<Task, Int>(id_of)
+  (dig, other_dig) = (Task { id: 1, hours: 2.5 }, Task { id: 1, hours: 9.0 })
+  (pour, other_pour) = (Task { id: 2, hours: 1.0 }, Task { id: 2, hours: 4.0 })
+  plan.add_node(pour)
+  plan.add_node(dig)
+  expect plan.add_edge(other_dig, other_pour) and not plan.add_edge(other_dig, other_pour)
+  expect plan.has_edge(other_dig, other_pour) and plan.comes_before(other_dig, other_pour)
+  expect plan.successors(other_dig) == [pour] and plan.predecessors(other_pour) == [dig]
+  expect plan.remove_edge(other_dig, other_pour) and plan.nodes() == [dig, pour]
+  expect plan.remove_node(other_dig) and plan.add_edge(other_dig, other_pour)
+  expect plan.nodes() == [other_dig, pour]
+}
+
 test "removing an edge moves nothing, and allows the opposite one" {
   var order = order_of(["b", "a"], [("a", "b")])
   expect not order.remove_edge("b", "a") and not order.remove_edge("a", "x")

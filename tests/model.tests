@@ -4,13 +4,33 @@
 import random
 import topo_order { TopoOrder }
 
-type Order = TopoOrder<Int, Int>
+// Only the name counts for lookup. No two edits are given the same serial number, so the tests can
+// tell which value the order has stored.
+data Node { name: Int, serial: Int }
+type Order = TopoOrder<Node, Int>
+
+fn name_of(node: Node) -> Int { node.name }
+
+// Returns a value that names a node, and that was never stored.
+fn alias(name: Int) -> Node { Node { name, serial: 0 } }
+
+fn names_in(order: Order) -> List<Int> { order.nodes().map(name_of) }
 
 // With few names, generated steps often meet.
 type Name = Int where 0 <= it < 7
 type Step = add_node(Name) | remove_node(Name) | add_edge(Name, Name) | remove_edge(Name, Name)
 
-type Model { nodes: Set<Int> = Set(), edges: List<(Int, Int)> = [] }
+type Model { nodes: Map<Int, Node> = Map(), edges: List<(Int, Int)> = [], serial: Int = 0 }
+
+fn Model.fresh_value(edit self, name: Int) -> Node {
+  @serial += 1
+  Node { name, serial: @serial }
+}
+
+// The first value with a name is the one that's kept.
+fn Model.add(edit self, node: Node) {
+  if not @nodes.has(node.name) { @nodes[node.name] = node }
+}
 
 // Returns the fewest edges that lead from one node to another.
 fn Model.distance(self, from: Int, to: Int) -> Int? {
@@ -25,70 +45,90 @@ fn Model.distance(self, from: Int, to: Int) -> Int? {
   steps
 }
 
-fn add_node(edit order: Order, edit model: Model, node: Int) {
-  before = order.nodes()
-  is_new = model.nodes.add(node)
+fn add_node(edit order: Order, edit model: Model, name: Int) {
+  before = names_in(order)
+  node = model.fresh_value(name)
+  is_new = not model.nodes.has(name)
+  model.add(node)
   expect order.add_node(node) == is_new
-  expect order.nodes() == if is_new { before + [node] } else { before }
+  expect names_in(order) == if is_new { before + [name] } else { before }
 }
 
-fn remove_node(edit order: Order, edit model: Model, node: Int) {
-  before = order.nodes()
-  model.edges.retain(((a, b)) => a != node and b != node)
-  expect order.remove_node(node) == model.nodes.swap_remove(node)
-  expect order.nodes() == before.filter(other => other != node)
+fn remove_node(edit order: Order, edit model: Model, name: Int) {
+  before = names_in(order)
+  model.edges.retain(((a, b)) => a != name and b != name)
+  expect order.remove_node(alias(name)) == (model.nodes.swap_remove(name) is not none)
+  expect names_in(order) == before.filter(other => other != name)
 }
 
 fn remove_edge(edit order: Order, edit model: Model, from: Int, to: Int) {
-  before = order.nodes()
-  expect order.remove_edge(from, to) == model.edges.has((from, to))
+  before = names_in(order)
+  expect order.remove_edge(alias(from), alias(to)) == model.edges.has((from, to))
   model.edges.retain(edge => edge != (from, to))
-  expect order.nodes() == before
+  expect names_in(order) == before
 }
 
 fn add_edge(edit order: Order, edit model: Model, from: Int, to: Int) {
-  before = order.nodes()
+  before = names_in(order)
   way_back = model.distance(to, from)
-  is_new = order.add_edge(from, to) catch cycle {
-    expect way_back == cycle.nodes.size - 2
-    expect cycle.nodes[..2] == [from, to] and cycle.nodes.last() == from
-    for at in 2..cycle.nodes.size {
-      expect model.edges.has((cycle.nodes[at - 1], cycle.nodes[at]))
-    }
+  source = model.fresh_value(from)
+  target = model.fresh_value(to)
+  is_new = order.add_edge(source, target) catch cycle {
+    names = cycle.nodes.map(name_of)
+    expect way_back == names.size - 2
+    expect names[..2] == [from, to] and names.last() == from
+    for at in 2..names.size { expect model.edges.has((names[at - 1], names[at])) }
 
-    expect order.nodes() == before
+    // Only an edge from an unknown node to itself has a cycle with no stored value.
+    for node in cycle.nodes { expect node == (model.nodes.get(node.name) else source) }
+    expect names_in(order) == before
     return
   }
 
   expect way_back is none and is_new == not model.edges.has((from, to))
-  after = order.nodes().filter(node => model.nodes.has(node))
+  after = names_in(order).filter(name => model.nodes.has(name))
   if before.find(to) is some(low) and before.find(from) is some(high) and low < high {
     // A node may only move if it's between the two ends, and is tied to one of them.
-    for at, node in before {
-      is_tied = model.distance(node, from) is not none or model.distance(to, node) is not none
-      expect after[at] == node or (low <= at <= high and is_tied)
+    for at, name in before {
+      is_tied = model.distance(name, from) is not none or model.distance(to, name) is not none
+      expect after[at] == name or (low <= at <= high and is_tied)
     }
   } else {
     expect after == before
   }
 
-  model.nodes.extend([from, to])
+  model.add(source)
+  model.add(target)
   model.edges.push_unique((from, to))
 }
 
 fn expect_agreement(order: Order, model: Model) {
   listed = order.nodes()
-  expect listed.sorted() == model.nodes.keys().sorted() and order.size() == listed.size
-  for (from, to) in model.edges { expect order.comes_before(from, to) }
+  expect listed.sorted_by(name_of) == model.nodes.values().sorted_by(name_of)
+  expect order.size() == listed.size
+  for (from, to) in model.edges { expect order.comes_before(alias(from), alias(to)) }
   for i, a in listed {
-    expect order.successors(a) == listed.filter(b => model.edges.has((a, b)))
-    expect order.predecessors(a) == listed.filter(b => model.edges.has((b, a)))
-    for j, b in listed { expect order.comes_before(a, b) == (i < j) }
+    asked = alias(a.name)
+    expect order.successors(asked) == listed.filter(b => model.edges.has((a.name, b.name)))
+    expect order.predecessors(asked) == listed.filter(b => model.edges.has((b.name, a.name)))
+    for j, b in listed { expect order.comes_before(asked, alias(b.name)) == (i < j) }
+  }
+}
+
+// A question about a missing node fails with the value that was passed, and names the first of two.
+fn expect_unknown(order: Order, model: Model, name: Int) {
+  node = alias(name)
+  expect order.successors(node) fails unknown and unknown.node == node
+  expect order.predecessors(node) fails unknown and unknown.node == node
+  for other in 0..7 {
+    first_missing = if model.nodes.has(other) { node } else { alias(other) }
+    expect order.comes_before(alias(other), node) fails unknown and unknown.node == first_missing
+    expect order.comes_before(node, alias(other)) fails unknown and unknown.node == node
   }
 }
 
 test "any calls on a few nodes follow the rules" (steps: List<Step>) {
-  var order = topo_order.new<Int>(), model = Model {}
+  var order = topo_order.keyed_by(name_of), model = Model {}
   for step in steps {
     match step {
       :add_node(node) => add_node(edit order, edit model, node)
@@ -99,8 +139,11 @@ test "any calls on a few nodes follow the rules" (steps: List<Step>) {
 
     expect_agreement(order, model)
     for a in 0..7 {
-      expect order.has_node(a) == model.nodes.has(a)
-      for b in 0..7 { expect order.has_edge(a, b) == model.edges.has((a, b)) }
+      expect order.has_node(alias(a)) == model.nodes.has(a)
+      if not model.nodes.has(a) { expect_unknown(order, model, a) }
+      for b in 0..7 {
+        expect order.has_edge(alias(a), alias(b)) == model.edges.has((a, b))
+      }
     }
   }
 }
@@ -108,7 +151,7 @@ test "any calls on a few nodes follow the rules" (steps: List<Step>) {
 // Generated steps remove as much as they add, so they seldom build long paths. These do.
 test "long runs that mostly add edges follow the rules" {
   size = each(5, 12, 30)
-  var rng = random.new(each(1, 2, 3)), order = topo_order.new<Int>(), model = Model {}
+  var rng = random.new(each(1, 2, 3)), order = topo_order.keyed_by(name_of), model = Model {}
   for _ in 0..300 {
     roll = rng.below(10)
     if roll == 0 {
