@@ -86,7 +86,7 @@ fn add_edge(edit order: Order, edit model: Model, from: Int, to: Int) {
   }
 
   expect way_back is none and is_new == not model.edges.has((from, to))
-  after = names_in(order).filter(name => model.nodes.has(name))
+  after = names_in(order)
   if before.find(to) is some(low) and before.find(from) is some(high) and low < high {
     // A node may only move if it's between the two ends, and is tied to one of them.
     for at, name in before {
@@ -94,7 +94,12 @@ fn add_edge(edit order: Order, edit model: Model, from: Int, to: Int) {
       expect after[at] == name or (low <= at <= high and is_tied)
     }
   } else {
-    expect after == before
+    expect after == match (before.has(from), before.has(to)) {
+      (true, true) => before
+      (true, false) => before + [to]
+      (false, true) => [from] + before
+      (false, false) => before + [from, to]
+    }
   }
 
   model.add(source)
