@@ -54,3 +54,21 @@ pub fn start_over(edit plan: Plan, task: Task) {
   plan.remove_node(task)
   plan.add_node(task)
 }
+
+// Naming a task by another value, with another title, never changes the one that's listed.
+pub fn name_by_another_title(edit plan: Plan, task: Task, title: Text, other: Task) -> List<Task> {
+  claim if succeeds and (old plan).holds(task) { result.has(task) }
+
+  alias = Task { id: task.id, title }
+  plan.add_node(alias)
+  plan.add_edge(alias, other)
+  plan.remove_edge(alias, other)
+  prove if (old plan).holds(task) { plan.holds(task) }
+  tasks = plan.nodes()
+  prove if plan.holds(task) { plan.lists(tasks, task) }
+  prove every listed in tasks {
+    if plan.holds(task) and plan.is_same(listed, task) { listed == task }
+  }
+
+  tasks
+}

@@ -15,8 +15,12 @@ pub type TopoOrder<Node: Owned + Copy, Id: Key + Owned + Copy> {
   table: NodeTable<Node, Id>,
   graph: Dag,
 }
-  // The key function never changes, each slot has a vertex, and a vacant slot has no edges.
-  claim every pub method { @table.has_keys_of(old @table) }
+  // The key function never changes, and no stored value is ever replaced by one with the same key.
+  claim every pub method {
+    @table.has_keys_of(old @table) and @table.keeps_values_of(old @table)
+  }
+
+  // Each slot has a vertex, and a vacant slot has no edges.
   claim @table.slot_count() == @graph.ranks.size
   claim every a: Size, b: Size {
     if @graph.links(a, b) { @table.is_used(a) and @table.is_used(b) }
@@ -68,6 +72,9 @@ pub fn TopoOrder.has_edge(self, from: Node, to: Node) -> Bool {
 pub fn TopoOrder.comes_before(self, a: Node, b: Node) -> Bool fails UnknownNode<Node> {
   claim succeeds == (@has_node(a) and @has_node(b))
   claim if succeeds { result == @precedes(a, b) }
+  claim if fails UnknownNode { node } {
+    identical(node, if @has_node(a) { b } else { a })
+  }
 
   @graph.ranks[@known_slot(a)] < @graph.ranks[@known_slot(b)]
 }
@@ -76,6 +83,7 @@ pub fn TopoOrder.comes_before(self, a: Node, b: Node) -> Bool fails UnknownNode<
 pub fn TopoOrder.nodes(self) -> List<Node> {
   claim @is_in_order(result) and result.size == @size()
   claim every node: Node { @has_node(node) == @lists(result, node) }
+  claim @holds_all(result)
 
   @in_order(@table.used_slots())
 }
@@ -83,6 +91,8 @@ pub fn TopoOrder.nodes(self) -> List<Node> {
 // Lists, in order, the nodes that this one has an edge to.
 pub fn TopoOrder.successors(self, node: Node) -> List<Node> fails UnknownNode<Node> {
   claim succeeds == @has_node(node)
+  claim if fails UnknownNode { node: missing } { identical(missing, node) }
+  claim if succeeds { @holds_all(result) }
   claim if succeeds {
     @is_in_order(result) and every a: Node { @has_edge(node, a) == @lists(result, a) }
   }
@@ -93,6 +103,8 @@ pub fn TopoOrder.successors(self, node: Node) -> List<Node> fails UnknownNode<No
 // Lists, in order, the nodes that have an edge to this one.
 pub fn TopoOrder.predecessors(self, node: Node) -> List<Node> fails UnknownNode<Node> {
   claim succeeds == @has_node(node)
+  claim if fails UnknownNode { node: missing } { identical(missing, node) }
+  claim if succeeds { @holds_all(result) }
   claim if succeeds {
     @is_in_order(result) and every a: Node { @has_edge(a, node) == @lists(result, a) }
   }
@@ -109,6 +121,7 @@ pub fn TopoOrder.predecessors(self, node: Node) -> List<Node> fails UnknownNode<
 // that one stays as it is.
 pub fn TopoOrder.add_node(edit self, node: Node) -> ignorable Bool {
   claim result == not (old self).has_node(node)
+  claim if result { @holds(node) }
   claim every a: Node {
     @has_node(a) == ((old self).has_node(a) or @is_same(a, node))
   }
@@ -137,9 +150,14 @@ pub fn TopoOrder.add_edge(edit self, from: Node, to: Node) -> ignorable Bool fai
   }
 
   claim if fails { identical(self, old self) }
+  claim if fails Cycle { nodes } {
+    if @has_node(from) { @holds_all(nodes) } else { identical(nodes, [from, from]) }
+  }
 
   // Otherwise only this edge and its ends are added.
   claim if succeeds { result == not (old self).has_edge(from, to) }
+  claim if succeeds and not (old self).has_node(from) { @holds(from) }
+  claim if succeeds and not (old self).has_node(to) { @holds(to) }
   claim if succeeds {
     every a: Node {
       @has_node(a) == ((old self).has_node(a) or @is_same(a, from) or @is_same(a, to))
@@ -225,6 +243,7 @@ fn TopoOrder.insert(edit self, node: Node, end: End) -> Size {
   claim @table.has_keys_of(old @table)
     and not (old @table).is_used(result)
     and @table.is_used(result)
+  claim @table.keeps_values_of(old @table) and @holds(node)
   claim every a: Node {
     @table.slot_of(a) == if @is_same(a, node) { some(result) } else { (old @table).slot_of(a) }
   }
@@ -249,7 +268,7 @@ fn TopoOrder.known_slot(self, node: Node) -> Size fails UnknownNode<Node> {
 }
 
 fn TopoOrder.in_order(self, take slots: List<Size>) -> List<Node> {
-  claim result.size == old slots.size
+  claim result.size == old slots.size and @holds_all(result)
   claim if (old slots).all_distinct(slot => slot) { @is_in_order(result) }
   claim every node: Node {
     @lists(result, node) == (@table.slot_of(node) is some(slot) and (old slots).has(slot))
@@ -261,6 +280,7 @@ fn TopoOrder.in_order(self, take slots: List<Size>) -> List<Node> {
 
 fn TopoOrder.nodes_at(self, slots: [Size]) -> List<Node> {
   claim result.size == slots.size and every i, node in result { @table.slot_of(node) == slots[i] }
+  claim @holds_all(result)
 
   slots.map(slot => @table.node_at(slot))
 }
@@ -269,6 +289,13 @@ fn TopoOrder.nodes_at(self, slots: [Size]) -> List<Node> {
 
 // Whether two nodes have the same key.
 pub spec fn TopoOrder.is_same(self, a: Node, b: Node) -> Bool { @table.is_same(a, b) }
+
+// Whether this very value is in the order, and not just one with the same key.
+pub spec fn TopoOrder.holds(self, node: Node) -> Bool { @table.holds(node) }
+
+pub spec fn TopoOrder.holds_all(self, nodes: [Node]) -> Bool {
+  every node in nodes { @holds(node) }
+}
 
 // Whether both nodes are in the order, and a is earlier.
 pub spec fn TopoOrder.precedes(self, a: Node, b: Node) -> Bool {

@@ -27,7 +27,7 @@ pub fn NodeTable.is_same(self, a: Node, b: Node) -> Bool { @key_of(a) == @key_of
 pub fn NodeTable.slot_of(self, node: Node) -> Size? { try @slots.get(@key_of(node)) }
 
 pub fn NodeTable.node_at(self, slot: Size) -> read Node {
-  claim @slot_of(result) == slot
+  claim @slot_of(result) == slot and @holds(result)
 
   @nodes[slot] else panic("the slot is in use")
 }
@@ -52,7 +52,7 @@ pub fn NodeTable.insert(edit self, take node: Node) -> Size {
     @slot_of(a) == if @is_same(a, old node) { some(result) } else { (old self).slot_of(a) }
   }
 
-  claim @has_keys_of(old self)
+  claim @has_keys_of(old self) and @keeps_values_of(old self) and @holds(old node)
 
   slot = @vacant.pop() else @nodes.size
   @slots[@key_of(node)] = slot
@@ -71,7 +71,7 @@ pub fn NodeTable.remove(edit self, node: Node) -> Size? {
     @slot_of(a) == if @is_same(a, node) { none } else { (old self).slot_of(a) }
   }
 
-  claim @has_keys_of(old self)
+  claim @has_keys_of(old self) and @keeps_values_of(old self)
 
   slot = try @slots.swap_remove(@key_of(node))
   prove every key, other in @slots { (old @slots).get(key) == other and other != slot }
@@ -91,4 +91,15 @@ pub spec fn NodeTable.is_used(self, slot: Size) -> Bool {
 
 pub spec fn NodeTable.has_keys_of(self, other: NodeTable<Node, Id>) -> Bool {
   identical(@key_of, other.key_of)
+}
+
+// Whether this very value is in the table, and not just one with the same key.
+pub spec fn NodeTable.holds(self, node: Node) -> Bool {
+  @slot_of(node) is some(slot) and @nodes[slot] is some(stored) and identical(stored, node)
+}
+
+pub spec fn NodeTable.keeps_values_of(self, earlier: NodeTable<Node, Id>) -> Bool {
+  every node: Node {
+    if earlier.holds(node) and @slot_of(node) is not none { @holds(node) }
+  }
 }
