@@ -121,7 +121,7 @@ pub fn TopoOrder.predecessors(self, node: Node) -> List<Node> fails UnknownNode<
 // that one stays as it is.
 pub fn TopoOrder.add_node(edit self, node: Node) -> ignorable Bool {
   claim result == not (old self).has_node(node)
-  claim if result { @holds(node) }
+  claim if result { @holds(node) and @is_last(node) }
   claim every a: Node {
     @has_node(a) == ((old self).has_node(a) or @is_same(a, node))
   }
@@ -156,8 +156,6 @@ pub fn TopoOrder.add_edge(edit self, from: Node, to: Node) -> ignorable Bool fai
 
   // Otherwise only this edge and its ends are added.
   claim if succeeds { result == not (old self).has_edge(from, to) }
-  claim if succeeds and not (old self).has_node(from) { @holds(from) }
-  claim if succeeds and not (old self).has_node(to) { @holds(to) }
   claim if succeeds {
     every a: Node {
       @has_node(a) == ((old self).has_node(a) or @is_same(a, from) or @is_same(a, to))
@@ -167,6 +165,14 @@ pub fn TopoOrder.add_edge(edit self, from: Node, to: Node) -> ignorable Bool fai
   claim if succeeds {
     every a: Node, b: Node {
       @has_edge(a, b) == ((old self).has_edge(a, b) or (@is_same(a, from) and @is_same(b, to)))
+    }
+  }
+
+  // A new target goes last. A new source goes first, or just before a target that's new too.
+  claim if succeeds and not (old self).has_node(to) { @holds(to) and @is_last(to) }
+  claim if succeeds and not (old self).has_node(from) {
+    @holds(from) and every a: Node {
+      if (old self).has_node(a) { @precedes(from, a) == (old self).has_node(to) }
     }
   }
 
@@ -302,6 +308,12 @@ pub spec fn TopoOrder.precedes(self, a: Node, b: Node) -> Bool {
   @table.slot_of(a) is some(i)
     and @table.slot_of(b) is some(j)
     and @graph.ranks[i] < @graph.ranks[j]
+}
+
+pub spec fn TopoOrder.is_last(self, node: Node) -> Bool {
+  every a: Node {
+    if @has_node(a) { @is_same(a, node) or @precedes(a, node) }
+  }
 }
 
 pub spec fn TopoOrder.lists(self, nodes: [Node], node: Node) -> Bool {
