@@ -8,7 +8,11 @@ pub type Plan = TopoOrder<Task, Int>
 
 fn id_of(task: Task) -> Int { task.id }
 
-pub fn new_plan() -> Plan { topo_order.keyed_by(id_of) }
+pub fn new_plan() -> Plan {
+  claim every a: Task, b: Task { result.is_same(a, b) == (a.id == b.id) }
+
+  topo_order.keyed_by(id_of)
+}
 
 // Nothing is listed before something that it depends on.
 pub fn list(plan: Plan) -> List<Task> {
