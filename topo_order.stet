@@ -6,7 +6,7 @@ pub module
 // Nothing in this package uses `proved require` or a `must` line. Either would make every program
 // that imports it repeat these proofs for its own key function, and be rejected if that can panic.
 
-import ./graph/dag { Blocked, Dag, End }
+import ./graph/dag { Blocked, Dag, End, out_of_ranks }
 import ./graph/node_table { NodeTable }
 
 // Nodes are looked up by a key of type Id. Make an order with new or keyed_by.
@@ -60,9 +60,15 @@ pub fn keyed_by<Node: Owned + Copy, Id: Key + Owned + Copy>(
 // Returns the number of nodes.
 pub fn TopoOrder.size(self) -> Size { @table.size() }
 
-pub fn TopoOrder.has_node(self, node: Node) -> Bool { @table.slot_of(node) is not none }
+pub fn TopoOrder.has_node(self, node: Node) -> Bool {
+  claim never panics
+
+  @table.slot_of(node) is not none
+}
 
 pub fn TopoOrder.has_edge(self, from: Node, to: Node) -> Bool {
+  claim never panics
+
   @table.slot_of(from) is some(source)
     and @table.slot_of(to) is some(target)
     and @graph.has_edge(source, target)
@@ -70,6 +76,7 @@ pub fn TopoOrder.has_edge(self, from: Node, to: Node) -> Bool {
 
 // Says whether a is earlier than b in the current order, which it may be with no path between them.
 pub fn TopoOrder.comes_before(self, a: Node, b: Node) -> Bool fails UnknownNode<Node> {
+  claim never panics
   claim succeeds == (@has_node(a) and @has_node(b))
   claim if succeeds { result == @precedes(a, b) }
   claim if fails UnknownNode { node } {
@@ -81,6 +88,7 @@ pub fn TopoOrder.comes_before(self, a: Node, b: Node) -> Bool fails UnknownNode<
 
 // Lists all the nodes, so that every edge points forward.
 pub fn TopoOrder.nodes(self) -> List<Node> {
+  claim never panics
   claim @is_in_order(result) and result.size == @size()
   claim every node: Node { @has_node(node) == @lists(result, node) }
   claim @holds_all(result)
@@ -90,6 +98,7 @@ pub fn TopoOrder.nodes(self) -> List<Node> {
 
 // Lists, in order, the nodes that this one has an edge to.
 pub fn TopoOrder.successors(self, node: Node) -> List<Node> fails UnknownNode<Node> {
+  claim never panics
   claim succeeds == @has_node(node)
   claim if fails UnknownNode { node: missing } { identical(missing, node) }
   claim if succeeds { @holds_all(result) }
@@ -102,6 +111,7 @@ pub fn TopoOrder.successors(self, node: Node) -> List<Node> fails UnknownNode<No
 
 // Lists, in order, the nodes that have an edge to this one.
 pub fn TopoOrder.predecessors(self, node: Node) -> List<Node> fails UnknownNode<Node> {
+  claim never panics
   claim succeeds == @has_node(node)
   claim if fails UnknownNode { node: missing } { identical(missing, node) }
   claim if succeeds { @holds_all(result) }
@@ -120,6 +130,7 @@ pub fn TopoOrder.predecessors(self, node: Node) -> List<Node> fails UnknownNode<
 // Adds a node at the end of the order. If the same node is already there, it returns false, and
 // that one stays as it is.
 pub fn TopoOrder.add_node(edit self, node: Node) -> ignorable Bool {
+  claim never panics except [out_of_ranks]
   claim result == not (old self).has_node(node)
   claim if result { @holds(node) and @is_last(node) }
   claim every a: Node {
@@ -138,6 +149,7 @@ pub fn TopoOrder.add_node(edit self, node: Node) -> ignorable Bool {
 // Adds an edge, and either end that's new, so that from comes before to. It returns false if the
 // edge was already there. If the edge would close a cycle, it fails and changes nothing.
 pub fn TopoOrder.add_edge(edit self, from: Node, to: Node) -> ignorable Bool fails Cycle<Node> {
+  claim never panics except [out_of_ranks]
   claim terminates
 
   // It's refused exactly when existing edges lead back to its source, and then nothing changes.
@@ -190,6 +202,7 @@ pub fn TopoOrder.add_edge(edit self, from: Node, to: Node) -> ignorable Bool fai
 
   // A new node goes where the edge will point forward, so it causes no search and no refusal.
   source = known_source else @insert(from, if known_target is none { :last } else { :first })
+  prove @table.slot_of(to) == known_target
   target = known_target else @insert(to, :last)
   prove @table.slot_of(from) == source and @table.slot_of(to) == target
   prove every a: Node, b: Node { @has_edge(a, b) == (old self).has_edge(a, b) }
@@ -198,7 +211,14 @@ pub fn TopoOrder.add_edge(edit self, from: Node, to: Node) -> ignorable Bool fai
   spec with_ends = self
 
   is_new = @graph.add_edge(source, target) catch Blocked { path } {
-    fail Cycle { nodes: @nodes_at([source] + path) }
+    prove every i in 1..path.size {
+      @graph.links(path[i - 1], path[i]) and @table.is_used(path[i])
+    }
+
+    prove every slot in path { @table.is_used(slot) }
+    slots = [source] + path
+    prove every slot in slots { @table.is_used(slot) }
+    fail Cycle { nodes: @nodes_at(slots) }
   }
 
   prove every a: Node, b: Node {
@@ -214,6 +234,7 @@ pub fn TopoOrder.add_edge(edit self, from: Node, to: Node) -> ignorable Bool fai
 
 // Removes an edge, or returns false if there was none. Its ends stay, and nothing moves.
 pub fn TopoOrder.remove_edge(edit self, from: Node, to: Node) -> ignorable Bool {
+  claim never panics
   claim result == (old self).has_edge(from, to)
   claim every a: Node { @has_node(a) == (old self).has_node(a) }
   claim every a: Node, b: Node {
@@ -229,6 +250,7 @@ pub fn TopoOrder.remove_edge(edit self, from: Node, to: Node) -> ignorable Bool 
 
 // Removes a node and all its edges, or returns false if it wasn't there. Nothing else moves.
 pub fn TopoOrder.remove_node(edit self, node: Node) -> ignorable Bool {
+  claim never panics
   claim result == (old self).has_node(node)
   claim every a: Node {
     @has_node(a) == ((old self).has_node(a) and not @is_same(a, node))
@@ -245,7 +267,8 @@ pub fn TopoOrder.remove_node(edit self, node: Node) -> ignorable Bool {
   true
 }
 
-fn TopoOrder.insert(edit self, node: Node, end: End) -> Size {
+// This and nodes_at are inline, so that the proof that they don't panic has their callers' facts.
+inline fn TopoOrder.insert(edit self, node: Node, end: End) -> Size {
   claim @table.has_keys_of(old @table)
     and not (old @table).is_used(result)
     and @table.is_used(result)
@@ -284,7 +307,7 @@ fn TopoOrder.in_order(self, take slots: List<Size>) -> List<Node> {
   @nodes_at(slots)
 }
 
-fn TopoOrder.nodes_at(self, slots: [Size]) -> List<Node> {
+inline fn TopoOrder.nodes_at(self, slots: [Size]) -> List<Node> {
   claim result.size == slots.size and every i, node in result { @table.slot_of(node) == slots[i] }
   claim @holds_all(result)
 

@@ -41,6 +41,11 @@ pub fn Dag.new() -> Dag {
 pub fn Dag.has_edge(self, from: Size, to: Size) -> Bool { @successors[from].has(to) }
 
 fn Dag.is_isolated(self, vertex: Size) -> Bool {
+  claim if vertex < @ranks.size
+      and every other: Size { not @links(vertex, other) and not @links(other, vertex) } {
+    result
+  }
+
   vertex < @ranks.size and @successors[vertex].is_empty() and @predecessors[vertex].is_empty()
 }
 
@@ -56,7 +61,7 @@ pub fn Dag.place(edit self, vertex: Size, end: End) {
         and (@ranks[vertex] < @ranks[other]) == (end is :first))
   }
 
-  @reach += 1
+  @reach = @reach.checked_add(1) else out_of_ranks()
   rank = if end is :first { -@reach } else { @reach }
   if vertex < @ranks.size {
     @ranks[vertex] = rank
@@ -66,6 +71,9 @@ pub fn Dag.place(edit self, vertex: Size, end: End) {
     @predecessors.push(Set())
   }
 }
+
+// Adding a node every nanosecond would take 292 years to get here.
+pub fn out_of_ranks() -> never { panic("2^63 nodes have been added to one order") }
 
 // Returns false if the edge was already there.
 pub fn Dag.add_edge(edit self, from: Size, to: Size) -> Bool fails Blocked {
