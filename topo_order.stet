@@ -6,6 +6,8 @@ pub module
 // Nothing in this package uses `proved require` or a `must` line. Either would make every program
 // that imports it repeat these proofs for its own key function, and be rejected if that can panic.
 
+part graph/order_lemmas
+
 import ./graph/dag { Blocked, Dag, End, out_of_ranks }
 import ./graph/node_table { NodeTable }
 
@@ -205,7 +207,10 @@ pub fn TopoOrder.add_edge(edit self, from: Node, to: Node) -> ignorable Bool fai
   prove @table.slot_of(to) == known_target
   target = known_target else @insert(to, :last)
   prove @table.slot_of(from) == source and @table.slot_of(to) == target
-  prove every a: Node, b: Node { @has_edge(a, b) == (old self).has_edge(a, b) }
+  prove every a: Node, b: Node { @has_edge(a, b) == (old self).has_edge(a, b) } by {
+    same_edges(old self, self, a, b)
+  }
+
   prove @keeps_order_of(old self)
   prove (old self).precedes(to, from) or @graph.ranks[source] <= @graph.ranks[target]
   spec with_ends = self
@@ -223,6 +228,8 @@ pub fn TopoOrder.add_edge(edit self, from: Node, to: Node) -> ignorable Bool fai
 
   prove every a: Node, b: Node {
     @has_edge(a, b) == (with_ends.has_edge(a, b) or (@is_same(a, from) and @is_same(b, to)))
+  } by {
+    one_more_edge(with_ends, self, from, to, a, b)
   }
 
   prove every path: List<Node> { not (old self).is_path(path, to, from) } by {

@@ -19,8 +19,7 @@ pub type Dag {
 
   // Every rank that has been given out is between -reach and reach.
   reach: Int = 0,
-}
-  claim @successors.size == @ranks.size and @predecessors.size == @ranks.size
+} where successors.size == ranks.size and predecessors.size == ranks.size
   claim stay_in_range(@successors) and stay_in_range(@predecessors)
   claim are_mirrored(@successors, @predecessors)
   claim are_distinct(@ranks)
@@ -38,7 +37,11 @@ pub fn Dag.new() -> Dag {
   Dag {}
 }
 
-pub fn Dag.has_edge(self, from: Size, to: Size) -> Bool { @successors[from].has(to) }
+pub fn Dag.has_edge(self, from: Size, to: Size) -> Bool {
+  require from < @ranks.size
+
+  @successors[from].has(to)
+}
 
 fn Dag.is_isolated(self, vertex: Size) -> Bool {
   claim if vertex < @ranks.size

@@ -24,8 +24,10 @@ pub fn search(links: [Set<Size>], ranks: [Int], start: Size, goal: Size) -> Foun
   high = max(ranks[start], ranks[goal])
 
   // The vertex queue[i] was first reached from the one at queue[parents[i]].
-  var queue: List<Size> = [start], parents: List<Size> = [0], seen = Set.of(queue), at: Size = 0
-  while at < queue.size {
+  var queue: List<Size> = [start], parents: List<Size> = [0], seen = Set.of(queue)
+
+  // No vertex is queued twice, so the queue runs out before this range does.
+  for at in 0..links.size {
     invariant at <= queue.size and is_tree(links, queue, parents) and queue[0] == start
     invariant lies_between(ranks, queue, start, goal)
     invariant every other: Size { seen.has(other) == queue.has(other) }
@@ -33,9 +35,7 @@ pub fn search(links: [Set<Size>], ranks: [Int], start: Size, goal: Size) -> Foun
       queue[i] != goal and has_seen_all(links[queue[i]], ranks, low, high, seen)
     }
 
-    decreases links.size - at
-
-    proof pigeonhole_in_range(queue, each => each, 0, links.size)
+    if at == queue.size { break }
     vertex = queue[at]
     if vertex == goal { return :path(path_to(at, queue, parents)) }
     neighbors = links[vertex]
@@ -57,10 +57,9 @@ pub fn search(links: [Set<Size>], ranks: [Int], start: Size, goal: Size) -> Foun
         parents.push(at)
       }
     }
-
-    at += 1
   }
 
+  proof pigeonhole_in_range(queue, each => each, 0, links.size)
   :region(queue)
 }
 

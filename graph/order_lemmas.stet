@@ -1,0 +1,50 @@
+// The facts that carry the graph's claims about vertices over to the user's nodes. Each is a lemma
+// because the prover only finds it after a long search among all that add_edge knows.
+
+part of topo_order
+
+// A new node takes a vacant slot, so it brings no edges with it.
+proof fn same_edges<Node: Owned + Copy, Id: Key + Owned + Copy>(
+  was: TopoOrder<Node, Id>,
+  now: TopoOrder<Node, Id>,
+  a: Node,
+  b: Node,
+) {
+  require every i: Size, j: Size { now.graph.links(i, j) == was.graph.links(i, j) }
+  require keeps_slot(was, now, a), keeps_slot(was, now, b)
+  claim now.has_edge(a, b) == was.has_edge(a, b)
+}
+
+// The node has the slot that it had, or else one that was free.
+spec fn keeps_slot<Node: Owned + Copy, Id: Key + Owned + Copy>(
+  was: TopoOrder<Node, Id>,
+  now: TopoOrder<Node, Id>,
+  node: Node,
+) -> Bool {
+  now.table.slot_of(node) == was.table.slot_of(node)
+    or (was.table.slot_of(node) is none
+      and now.table.slot_of(node) is some(slot)
+      and not was.table.is_used(slot))
+}
+
+// Nodes with different keys have different slots, so one more link is one more edge.
+proof fn one_more_edge<Node: Owned + Copy, Id: Key + Owned + Copy>(
+  was: TopoOrder<Node, Id>,
+  now: TopoOrder<Node, Id>,
+  from: Node,
+  to: Node,
+  a: Node,
+  b: Node,
+) {
+  require identical(now.table, was.table)
+  require now.table.slot_of(from) is some(source)
+    and now.table.slot_of(to) is some(target)
+    and every i: Size, j: Size {
+      now.graph.links(i, j) == (was.graph.links(i, j) or (i == source and j == target))
+    }
+
+  claim now.has_edge(a, b) == (was.has_edge(a, b) or (now.is_same(a, from) and now.is_same(b, to)))
+
+  prove (now.table.slot_of(a) == now.table.slot_of(from)) == now.is_same(a, from)
+  prove (now.table.slot_of(b) == now.table.slot_of(to)) == now.is_same(b, to)
+}
