@@ -94,6 +94,14 @@ pub fn Dag.add_edge(edit self, from: Size, to: Size) -> Bool fails Blocked {
   claim if (old @ranks)[from] < (old @ranks)[to] { succeeds and @ranks == old @ranks }
   claim moves_only_between(old @ranks, @ranks, from, to)
 
+  // Only a backward edge searches, once from each end, and never past the other.
+  claim search.search.calls.size <= 2
+  claim before search(_, ranks, start, goal) {
+    ranks == old @ranks
+      and (old @ranks)[from] >= (old @ranks)[to]
+      and ((start, goal) == (to, from) or (start, goal) == (from, to))
+  }
+
   if @ranks[from] >= @ranks[to] { @move_ahead(from, to) }
   @predecessors[to].add(from)
   @successors[from].add(to)
