@@ -38,7 +38,7 @@ pub fn close_triangle(edit plan: Plan, a: Task, b: Task, c: Task) {
 pub fn wait_for_free_task(edit plan: Plan, free: Task, task: Task) {
   claim if not (old plan).is_same(free, task)
       and every a: Task { not (old plan).has_edge(a, free) } {
-    succeeds
+    succeeds and plan.precedes(free, task)
   }
 
   plan.add_edge(free, task) catch cycle {

@@ -46,7 +46,11 @@ UnknownNode<Node: Owned + Shown> is Shown {
 }
 
 // Returns an empty order, in which two nodes are the same if they're equal.
-pub fn new<Node: Key + Owned + Copy>() -> TopoOrder<Node, Node> { keyed_by<Node, Node>(itself) }
+pub fn new<Node: Key + Owned + Copy>() -> TopoOrder<Node, Node> {
+  claim never panics
+
+  keyed_by<Node, Node>(itself)
+}
 
 fn itself<Node: Owned + Copy>(node: Node) -> Node { node }
 
@@ -54,13 +58,18 @@ fn itself<Node: Owned + Copy>(node: Node) -> Node { node }
 pub fn keyed_by<Node: Owned + Copy, Id: Key + Owned + Copy>(
   take key_of: fn(Node) -> Id,
 ) -> TopoOrder<Node, Id> {
+  claim never panics
   claim result.size() == 0 and every node: Node { not result.has_node(node) }
 
   TopoOrder { table: NodeTable.new(key_of), graph: Dag.new() }
 }
 
 // Returns the number of nodes.
-pub fn TopoOrder.size(self) -> Size { @table.size() }
+pub fn TopoOrder.size(self) -> Size {
+  claim never panics
+
+  @table.size()
+}
 
 pub fn TopoOrder.has_node(self, node: Node) -> Bool {
   claim never panics
