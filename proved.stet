@@ -67,12 +67,8 @@ pub fn name_by_another_title(edit plan: Plan, task: Task, title: Text, other: Ta
   plan.add_node(alias)
   plan.add_edge(alias, other)
   plan.remove_edge(alias, other)
-  prove if (old plan).holds(task) { plan.holds(task) }
   tasks = plan.nodes()
   prove if plan.holds(task) { plan.lists(tasks, task) }
-  prove every listed in tasks {
-    if plan.holds(task) and plan.is_same(listed, task) { listed == task }
-  }
 
   tasks
 }

@@ -220,19 +220,12 @@ pub fn TopoOrder.add_edge(edit self, from: Node, to: Node) -> ignorable Bool fai
     same_edges(old self, self, a, b)
   }
 
-  prove @keeps_order_of(old self)
   prove (old self).precedes(to, from) or @graph.ranks[source] <= @graph.ranks[target]
   spec with_ends = self
 
   is_new = @graph.add_edge(source, target) catch Blocked { path } {
-    prove every i in 1..path.size {
-      @graph.links(path[i - 1], path[i]) and @table.is_used(path[i])
-    }
-
     prove every slot in path { @table.is_used(slot) }
-    slots = [source] + path
-    prove every slot in slots { @table.is_used(slot) }
-    fail Cycle { nodes: @nodes_at(slots) }
+    fail Cycle { nodes: @nodes_at([source] + path) }
   }
 
   prove every a: Node, b: Node {

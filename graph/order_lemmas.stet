@@ -44,7 +44,4 @@ proof fn one_more_edge<Node: Owned + Copy, Id: Key + Owned + Copy>(
     }
 
   claim now.has_edge(a, b) == (was.has_edge(a, b) or (now.is_same(a, from) and now.is_same(b, to)))
-
-  prove (now.table.slot_of(a) == now.table.slot_of(from)) == now.is_same(a, from)
-  prove (now.table.slot_of(b) == now.table.slot_of(to)) == now.is_same(b, to)
 }

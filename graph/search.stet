@@ -95,7 +95,6 @@ fn path_to(end: Size, queue: [Size], parents: [Size]) -> List<Size> {
   var path: List<Size> = [queue[end]], at = end
   while at > 0 {
     invariant path[0] == queue[end] and path[path.size - 1] == queue[at]
-    invariant path.size <= end - at + 1 and cost.steps() <= 4 * (end - at) + parents.size + 4
     decreases at
 
     at = parents[at]

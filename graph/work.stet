@@ -34,7 +34,6 @@ proof fn part_weighs_no_more(links: [Set<Size>], some_of: [Int], all: [Int]) {
   claim weight_of(links, some_of) <= weight_of(links, all)
 
   if some_of.last() is some(last) and all.find(last) is some(at) {
-    sum_without(all, at, vertex => weight(links, vertex))
     part_weighs_no_more(links, some_of[..some_of.size - 1], all.without(at))
   }
 }
