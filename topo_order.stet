@@ -207,6 +207,18 @@ pub fn TopoOrder.add_edge(edit self, from: Node, to: Node) -> ignorable Bool fai
     }
   }
 
+  // The graph's limits on searching apply to this call too, since it's asked once, about this edge.
+  claim Dag.add_edge.calls.size <= 1
+  claim before Dag.add_edge(graph, source, target) {
+    if graph.ranks.get(source) is some(high)
+        and graph.ranks.get(target) is some(low)
+        and low <= high {
+      (old @table).slot_of(from) == source
+        and (old @table).slot_of(to) == target
+        and graph.ranks == old @graph.ranks
+    }
+  }
+
   known_source = @table.slot_of(from)
   known_target = @table.slot_of(to)
   if known_source is none and @table.is_same(from, to) { fail Cycle { nodes: [from, from] } }

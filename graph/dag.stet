@@ -96,8 +96,9 @@ pub fn Dag.add_edge(edit self, from: Size, to: Size) -> Bool fails Blocked {
 
   // Only a backward edge searches, once from each end, and never past the other.
   claim search.search.calls.size <= 2
-  claim before search(_, ranks, start, goal) {
+  claim before search(links, ranks, start, goal) {
     ranks == old @ranks
+      and (identical(links, old @successors) or identical(links, old @predecessors))
       and (old @ranks)[from] >= (old @ranks)[to]
       and ((start, goal) == (to, from) or (start, goal) == (from, to))
   }
