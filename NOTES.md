@@ -12,11 +12,12 @@
 4. No node or edge appears or disappears unless I asked for it, and each node is listed once.
 5. Removing an edge, or adding one that already points forward, moves nothing.
 6. Adding a backward edge searches and moves only nodes between its ends.
+7. The value that added a node is the one that comes back, until the node is removed.
+8. No call panics, unless the key function does or 2^63 nodes have been added.
 
 ## Other rules
-- The value that added a node is the one that comes back, in lists and in cycles, until the node is
-  removed. Any value with the same key names it, and doesn't replace it.
 - `UnknownNode` holds the value that was passed. If both nodes are unknown, it holds the first.
 - A node from `add_node` goes last. So does a new end of an edge, except that a new source goes
   first if its target is already there.
-- A refused edge from an unknown node to itself doesn't add that node.
+- A refused edge from an unknown node to itself doesn't add that node. Its cycle holds the
+  source's value twice.

@@ -60,13 +60,16 @@ The four calls that edit return false if there was nothing to do, as with a dupl
 unknown node to remove. `comes_before`, `successors` and `predecessors` fail with `UnknownNode` for
 a node that isn't there.
 
+Any value with a node's key names that node, but lists and cycles hold the value that added it.
+
 A cycle's `nodes` begin with the refused edge and end where they began, as in `[c, a, b, c]`. An edge
 from a to itself gives `[a, a]`.
 
 ## Costs
 The lists are sorted when you ask for them, and `remove_node` visits the node's edges. A backward
-edge searches the nodes between its ends that are tied to them, and sorts those, which at worst is
-the whole graph. Everything else is a few hash lookups. Removed nodes' memory is reused.
+edge searches the nodes between its ends that are tied to them, looks at their edges, and sorts
+those nodes, which at worst is the whole graph. Everything else is a few hash lookups. Removed
+nodes' memory is reused.
 
 In a graph of a million Int nodes, we measured about 0.15 µs to add a forward edge with its new
 node, 20 ms to list the order, and 65 ms for an edge that moves every node. test/large.stet has
@@ -77,20 +80,38 @@ these jobs.
   and `successors` and `predecessors` list exactly a node's neighbors.
 - An edge is refused exactly when it would close a cycle. The refusal changes nothing, and its cycle
   is the proposed edge followed by existing ones.
-- Each edit adds or removes just the nodes and edges that the table above says.
+- Each edit adds or removes just the nodes and edges that the table above says, and a new node goes
+  where NOTES.md says.
+- The value that added a node is never replaced, and is the one that lists and cycles hold.
+  `UnknownNode` holds the value that you passed.
 - Only a backward edge changes the order of the nodes that are there, and a node that isn't between
   its ends keeps its place relative to every other.
-- `add_edge` never loops forever.
+- Only a backward edge, or one from a node to itself, searches, and at most twice. Whether or not a
+  search finds a cycle, it takes at most 32 steps for each node from one end to the other and each
+  edge of such a node, plus 32. `add_edge` never loops forever.
+- No call panics, unless `add_node` or `add_edge` overflows the counter that places new nodes.
 
-The proofs are about calls that return or fail, and tell nodes apart by their keys. They're checked
-for the node types that this project uses: every call for Int, and most also for Text and for a
-record with a key function.
+## Where the proofs stop
+- They're checked for the node types and key functions that this project uses: every call for Int,
+  and most also for Text and for a record with a key function. If your own key function panics, so
+  does the call. They don't cover running out of memory.
+- They take `has_node` and `has_edge` as the meaning of what's in the graph.
+- A step is Stet's unit of work, roughly one pass of a loop, and a hash lookup is assumed to take a
+  fixed number of them. The limit is on the searches, and not on the reordering that follows.
+- The counter goes up by one for each node that's added, so it lasts for 2^63 - 1 of them. That's
+  checked at run time, and not proved.
+
+`stet add` reports that the package has 3 calls of `panic` and 21 unproved guards, because it
+doesn't use the claims. One of those panics is the counter's. The other two and the guards are still
+checked at run time, and within the bounds above they're proved never to fail. Code that's under
+`must not panic` can't call `add_node`, `add_edge` or `nodes`, and may be refused other calls.
 
 ## What's only tested
-- No call panics. Indexes and the helpers' preconditions are checked at run time.
-- A refusal's cycle is a shortest one, a new node goes where NOTES.md says, and the first of two
-  nodes with the same key is the one that's kept.
-- A search visits only nodes between the edge's ends. That's proved of what a search returns when it
-  finds no cycle, but the time that it takes is only measured.
+- A refusal's cycle is a shortest one, and a backward edge moves only nodes that a path ties to one
+  of its ends. tests/model.tests checks these, and each call's answer, against a plain edge list.
+- Apart from `nodes`, a whole call does no more work in a larger graph, given the same nodes and
+  edges around it. test/work.sh counts the work of sample calls at two sizes.
+- A removed node's memory is reused, and a failure prints a readable message.
+- A program whose key function can panic may still import the package (test/importer.sh).
 
-tests/model.tests also checks each call against a plain list of edges.
+test/large.stet checks the answers on large graphs. The times that it prints aren't judged.
