@@ -87,8 +87,8 @@ these jobs.
 - Only a backward edge changes the order of the nodes that are there, and a node that isn't between
   its ends keeps its place relative to every other.
 - Only a backward edge, or one from a node to itself, searches, and at most twice. Whether or not a
-  search finds a cycle, it takes at most 32 steps for each node from one end to the other and each
-  edge of such a node, plus 32. `add_edge` never loops forever.
+  search finds a cycle, it only visits nodes from one end to the other, and none of them twice.
+  `add_edge` never loops forever.
 - No call panics, unless `add_node` or `add_edge` overflows the counter that places new nodes.
 
 ## Where the proofs stop
@@ -96,8 +96,8 @@ these jobs.
   and most also for Text and for a record with a key function. If your own key function panics, so
   does the call. They don't cover running out of memory.
 - They take `has_node` and `has_edge` as the meaning of what's in the graph.
-- A step is Stet's unit of work, roughly one pass of a loop, and a hash lookup is assumed to take a
-  fixed number of them. The limit is on the searches, and not on the reordering that follows.
+- A visit is a call of `visit` in graph/search.stet, which gets a node's edges. Any other work, such
+  as the reordering that follows a search, is only limited by a test.
 - The counter goes up by one for each node that's added, so it lasts for 2^63 - 1 of them. That's
   checked at run time, and not proved.
 

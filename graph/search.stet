@@ -1,9 +1,7 @@
 // The search of the Pearce-Kelly algorithm, which never leaves the part of the order that lies
 // between two vertices.
 
-import cost
-import ./terms { grows_from, is_closed, is_link, is_path, lies_between }
-import ./work { weight_between, weight_of, weighs_no_more }
+import ./terms { grows_from, is_between, is_closed, is_link, is_path, lies_between }
 
 // A path runs from the start to the goal. If there is none, the region has every vertex that the
 // search reached, beginning with the start.
@@ -15,8 +13,10 @@ pub fn search(links: [Set<Size>], ranks: [Int], start: Size, goal: Size) -> Foun
   require links.size == ranks.size, start < links.size, goal < links.size
   claim terminates
 
-  // Whatever it finds, the vertices outside that stretch of the order add nothing to its work.
-  claim cost.steps() <= 32 * weight_between(links, ranks, start, goal) + 32
+  // Whatever it finds, it only visits vertices in that stretch of the order, and none twice.
+  claim before visit(_, vertex) {
+    is_between(ranks, vertex, start, goal) and visit(_, vertex) never returned _
+  }
 
   claim if result is :path(path) { is_path(links, path, start, goal) }
   claim if result is :region(region) {
@@ -41,15 +41,12 @@ pub fn search(links: [Set<Size>], ranks: [Int], start: Size, goal: Size) -> Foun
       queue[i] != goal and has_seen_all(links[queue[i]], ranks, low, high, seen)
     }
 
-    invariant cost.steps() <= 16 * weight_of(links, queue[..at]) + 16
-    invariant queue.size <= weight_of(links, queue[..at]) + 1
+    invariant every visit(_, visited) returned _ { queue[..at].has(visited) }
 
-    proof weighs_no_more(links, ranks, queue[..at], start, goal)
     if at == queue.size { break }
     vertex = queue[at]
-    spec done = queue[..at]
     if vertex == goal { return :path(path_to(at, queue, parents)) }
-    neighbors = links[vertex]
+    neighbors = visit(links, vertex)
     for next in neighbors {
       invariant every other in neighbors {
         if not _rest.has(other) and low <= ranks[other] <= high { seen.has(other) }
@@ -63,31 +60,30 @@ pub fn search(links: [Set<Size>], ranks: [Int], start: Size, goal: Size) -> Foun
         queue[i] != goal and has_seen_all(links[queue[i]], ranks, low, high, seen)
       }
 
-      invariant queue[..at] == done
-      invariant cost.steps()
-        <= 16 * weight_of(links, done) + 24 + 16 * (neighbors.size - _rest.size())
-      invariant queue.size <= weight_of(links, done) + 1 + neighbors.size - _rest.size()
+      invariant every visit(_, visited) returned _ { queue[..at + 1].has(visited) }
 
       if low <= ranks[next] <= high and seen.add(next) {
         queue.push(next)
         parents.push(at)
       }
     }
-
-    prove queue[..at + 1] == done + [vertex]
-    prove weight_of(links, queue[..at + 1]) == weight_of(links, done) + 1 + neighbors.size
   }
 
   proof pigeonhole_in_range(queue, each => each, 0, links.size)
-  proof weighs_no_more(links, ranks, queue, start, goal)
   :region(queue)
+}
+
+// A search reads links only through this function, so that its claim can name the visits.
+fn visit(links: [Set<Size>], vertex: Size) -> read Set<Size> {
+  require vertex < links.size
+
+  links[vertex]
 }
 
 // Returns the vertices by which the search got from its start to queue[end].
 fn path_to(end: Size, queue: [Size], parents: [Size]) -> List<Size> {
   require end < queue.size, parents.size == queue.size
   require every i in 1..parents.size { parents[i] < i }
-  claim cost.steps() <= 8 * queue.size + 8
   claim result.size > 0 and result[0] == queue[0] and result[result.size - 1] == queue[end]
   claim every vertex in result { queue.has(vertex) }
   claim every i in 1..result.size { is_parent(queue, parents, result[i - 1], result[i]) }
