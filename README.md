@@ -68,8 +68,8 @@ from a to itself gives `[a, a]`.
 ## Costs
 The lists are sorted when you ask for them, and `remove_node` visits the node's edges. A backward
 edge searches the nodes between its ends that are tied to them, looks at their edges, and sorts
-those nodes, which at worst is the whole graph. Everything else is a few hash lookups. Removed
-nodes' memory is reused.
+those nodes, which at worst is the whole graph. Everything else is a few hash lookups, on
+average. The memory of removed nodes and edges is reused.
 
 In a graph of a million Int nodes, we measured about 0.15 µs to add a forward edge with its new
 node, 20 ms to list the order, and 65 ms for an edge that moves every node. test/large.stet has
@@ -101,7 +101,7 @@ these jobs.
 - The counter goes up by one for each node that's added, so it lasts for 2^63 - 1 of them. That's
   checked at run time, and not proved.
 
-`stet add` reports that the package has 3 calls of `panic` and 21 unproved guards, because it
+`stet add` reports that the package has 3 calls of `panic` and 23 unproved guards, because it
 doesn't use the claims. One of those panics is the counter's. The other two and the guards are still
 checked at run time, and within the bounds above they're proved never to fail. Code that's under
 `must not panic` can't call `add_node`, `add_edge` or `nodes`, and may be refused other calls.
@@ -111,7 +111,8 @@ checked at run time, and within the bounds above they're proved never to fail. C
   of its ends. tests/model.tests checks these, and each call's answer, against a plain edge list.
 - Apart from `nodes`, a whole call does no more work in a larger graph, given the same nodes and
   edges around it. test/work.sh counts the work of sample calls at two sizes.
-- A removed node's memory is reused, and a failure prints a readable message.
+- Memory depends on how large the graph gets, and not on how long it's edited (test/memory.sh).
+- A failure prints a readable message.
 - A program whose key function can panic may still import the package (test/importer.sh).
 
 test/large.stet checks the answers on large graphs. The times that it prints aren't judged.

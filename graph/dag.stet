@@ -19,12 +19,21 @@ pub type Dag {
 
   // Every rank that has been given out is between -reach and reach.
   reach: Int = 0,
-} where successors.size == ranks.size and predecessors.size == ranks.size
+
+  // How many edges each vertex has lost since its sets last gave back their spare memory.
+  losses: List<Int> = [],
+}
+  where successors.size == ranks.size
+    and predecessors.size == ranks.size
+    and losses.size == ranks.size
   claim stay_in_range(@successors) and stay_in_range(@predecessors)
   claim are_mirrored(@successors, @predecessors)
   claim are_distinct(@ranks)
   claim @reach >= 0 and every rank in @ranks { -@reach <= rank <= @reach }
   claim point_forward(@successors, @ranks)
+
+// So few lost edges aren't worth shrinking a set for, since it would often just grow again.
+const few_losses = 16
 
 pub type End = first | last
 
@@ -72,6 +81,7 @@ pub fn Dag.place(edit self, vertex: Size, end: End) {
     @ranks.push(rank)
     @successors.push(Set())
     @predecessors.push(Set())
+    @losses.push(0)
   }
 }
 
@@ -142,8 +152,12 @@ pub fn Dag.remove_edge(edit self, from: Size, to: Size) -> Bool {
     @links(a, b) == ((old self).links(a, b) and not (a == from and b == to))
   }
 
-  @predecessors[to].swap_remove(from)
+  if not @has_edge(from, to) { return false }
   @successors[from].swap_remove(to)
+  @predecessors[to].swap_remove(from)
+  @note_loss(from)
+  @note_loss(to)
+  true
 }
 
 // Removes every edge into or out of a vertex.
@@ -154,8 +168,28 @@ pub fn Dag.isolate(edit self, vertex: Size) {
     @links(a, b) == ((old self).links(a, b) and a != vertex and b != vertex)
   }
 
-  unlink(edit @predecessors, replace(edit @successors[vertex], Set()), vertex)
-  unlink(edit @successors, replace(edit @predecessors[vertex], Set()), vertex)
+  targets = replace(edit @successors[vertex], Set())
+  sources = replace(edit @predecessors[vertex], Set())
+  unlink(edit @predecessors, targets, vertex)
+  unlink(edit @successors, sources, vertex)
+  for target in targets { @note_loss(target) }
+  for source in sources { @note_loss(source) }
+}
+
+// A set keeps its memory as it empties, so it's shrunk once its vertex has lost more edges than it
+// still has. Waiting that long spreads the cost of shrinking over those removals.
+fn Dag.note_loss(edit self, vertex: Size) {
+  require vertex < @ranks.size
+  claim @ranks == old @ranks
+  claim every a: Size, b: Size { @links(a, b) == (old self).links(a, b) }
+
+  if @losses[vertex] < max(@successors[vertex].size + @predecessors[vertex].size, few_losses) {
+    @losses[vertex] += 1
+  } else {
+    @successors[vertex].shrink_to_fit()
+    @predecessors[vertex].shrink_to_fit()
+    @losses[vertex] = 0
+  }
 }
 
 // Removes the link that each of the neighbors has to a vertex.

@@ -55,3 +55,9 @@ is_local 'order.remove_edge(mid, mid + 2)'
 is_local 'order.remove_node(mid)'
 is_local 'order.comes_before(0, size - 1) and order.has_edge(mid, mid + 2)'
 is_local 'order.successors(mid) == [mid + 2] and order.predecessors(mid) == [mid - 2]'
+
+# A removal sometimes shrinks its ends' sets, so this judges a run of them. A hub that's 100 times
+# as large should take about 100 times the work to build and to take apart.
+hub='for n in 0..size { order.add_edge(-1, n) }'
+measure "$hub; order.successors(-1).all(n => order.remove_edge(-1, n))"
+[ "$large" -le $((200 * small)) ] || { echo "broken: a larger hub's edges cost more" >&2; exit 1; }
