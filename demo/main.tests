@@ -10,3 +10,11 @@ test "a circular formula is refused, and the others are worked out" {
     "shipping = 5, tea = 12, cups = 25, goods = 37, total = 42",
   ]
 }
+
+test "a refused formula adds no cells to the sheet" {
+  var sheet = Sheet { order: topo_order.new<Text>() }
+  sheet.set("a", Formula { number: 1 })
+  expect sheet.set("a", Formula { inputs: ["typo", "a"] }) fails _
+  expect sheet.set("b", Formula { inputs: ["b"] }) fails _
+  expect sheet.recalculate() == Map.of_pairs([("a", 1)])
+}
