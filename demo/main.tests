@@ -18,3 +18,36 @@ test "a refused formula adds no cells to the sheet" {
   expect sheet.set("b", Formula { inputs: ["b"] }) fails _
   expect sheet.recalculate() == Map.of_pairs([("a", 1)])
 }
+
+// With few cells, generated formulas often meet.
+type Cell = a | b | c | d | e
+type Inputs = List<Cell> where it.size <= 3
+
+// Works out a cell with no order, or returns none if that leads back to a cell that's waiting.
+fn evaluate(formulas: Map<Text, Formula>, cell: Text, waiting: [Text]) -> Int? {
+  if waiting.has(cell) { return none }
+  formula = formulas.get(cell) else return 0
+  var value = formula.number
+  for input in formula.inputs { value += try evaluate(formulas, input, waiting + [cell]) }
+  value
+}
+
+test "a sheet shows just the cells that its accepted formulas name" (edits: List<(Cell, Inputs)>) {
+  var sheet = Sheet { order: topo_order.new<Text>() }, accepted = Map<Text, Formula>()
+  for number, (cell, inputs) in edits {
+    formula = Formula { number, inputs: inputs.map(input => "{input}") }
+    var proposed = accepted
+    proposed["{cell}"] = formula
+    if evaluate(proposed, "{cell}", []) is none {
+      expect sheet.set("{cell}", formula) fails _
+    } else {
+      sheet.set("{cell}", formula)
+      accepted = proposed
+    }
+
+    named = Set.of(accepted.keys() + accepted.values().flat_map(each => each.inputs))
+    values = sheet.recalculate()
+    expect Set.of(values.keys()) == named
+    for name, value in values { expect evaluate(accepted, name, []) == value }
+  }
+}
