@@ -12,9 +12,11 @@ fn Sheet.set(edit self, cell: Text, take formula: Formula) {
   old_inputs = @formulas.get(cell)?.inputs else []
   @set_inputs(cell, formula.inputs) catch cycle {
     @set_inputs(cell, old_inputs)
+    @forget_unused(formula.inputs + [cell])
     fail cycle
   }
 
+  @forget_unused(old_inputs)
   @formulas[cell] = formula
 }
 
@@ -22,6 +24,15 @@ fn Sheet.set_inputs(edit self, cell: Text, inputs: [Text]) {
   @order.add_node(cell)
   for input in @order.predecessors(cell) { @order.remove_edge(input, cell) }
   for input in inputs { @order.add_edge(input, cell) }
+}
+
+// Removing an edge keeps its ends, so this removes any of these cells that's blank and unread.
+fn Sheet.forget_unused(edit self, cells: [Text]) {
+  for cell in cells {
+    if not @formulas.has(cell) and @order.has_node(cell) and @order.successors(cell).is_empty() {
+      @order.remove_node(cell)
+    }
+  }
 }
 
 // One pass is enough, since a cell's inputs all come before it.
