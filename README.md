@@ -89,7 +89,8 @@ these jobs.
 - Only a backward edge, or one from a node to itself, searches, and at most twice. Whether or not a
   search finds a cycle, it only visits nodes from one end to the other, and none of them twice.
   `add_edge` never loops forever.
-- No call panics, unless `add_node` or `add_edge` overflows the counter that places new nodes.
+- No call panics until about 2^63 nodes have been added to one order, counting removed ones. Then
+  `add_node` and `add_edge` may.
 
 ## Where the proofs stop
 - They're checked for the node types and key functions that this project uses: every call for Int,
@@ -98,11 +99,9 @@ these jobs.
 - They take `has_node` and `has_edge` as the meaning of what's in the graph.
 - A visit is a call of `visit` in graph/search.stet, which gets a node's edges. Any other work, such
   as the reordering that follows a search, is only limited by a test.
-- The counter goes up by one for each node that's added, so it lasts for 2^63 - 1 of them. That's
-  checked at run time, and not proved.
 
 `stet add` reports that the package has 3 calls of `panic` and 23 unproved guards, because it
-doesn't use the claims. One of those panics is the counter's. The other two and the guards are still
+doesn't use the claims. One of those panics is for 2^63 nodes. The other two and the guards are still
 checked at run time, and within the bounds above they're proved never to fail. Code that's under
 `must not panic` can't call `add_node`, `add_edge` or `nodes`, and may be refused other calls.
 

@@ -22,6 +22,9 @@ pub type TopoOrder<Node: Owned + Copy, Id: Key + Owned + Copy> {
     @table.has_keys_of(old @table) and @table.keeps_values_of(old @table)
   }
 
+  // Only adding a node uses up a rank.
+  claim every pub method except [add_node, add_edge] { @nodes_added() == (old self).nodes_added() }
+
   // Each slot has a vertex, and a vacant slot has no edges.
   claim @table.slot_count() == @graph.ranks.size
   claim every a: Size, b: Size {
@@ -60,6 +63,7 @@ pub fn keyed_by<Node: Owned + Copy, Id: Key + Owned + Copy>(
 ) -> TopoOrder<Node, Id> {
   claim never panics
   claim result.size() == 0 and every node: Node { not result.has_node(node) }
+  claim result.nodes_added() == 0
 
   TopoOrder { table: NodeTable.new(key_of), graph: Dag.new() }
 }
@@ -142,6 +146,8 @@ pub fn TopoOrder.predecessors(self, node: Node) -> List<Node> fails UnknownNode<
 // that one stays as it is.
 pub fn TopoOrder.add_node(edit self, node: Node) -> ignorable Bool {
   claim never panics except [out_of_ranks]
+  claim before out_of_ranks() { (old self).nodes_added() == Int.max_value() }
+  claim @nodes_added() == (old self).nodes_added() + Int(result)
   claim result == not (old self).has_node(node)
   claim if result { @holds(node) and @is_last(node) }
   claim every a: Node {
@@ -160,8 +166,15 @@ pub fn TopoOrder.add_node(edit self, node: Node) -> ignorable Bool {
 // Adds an edge, and either end that's new, so that from comes before to. It returns false if the
 // edge was already there. If the edge would close a cycle, it fails and changes nothing.
 pub fn TopoOrder.add_edge(edit self, from: Node, to: Node) -> ignorable Bool fails Cycle<Node> {
-  claim never panics except [out_of_ranks]
   claim terminates
+
+  // It only panics if the counter has no room for two new ends.
+  claim never panics except [out_of_ranks]
+  claim before out_of_ranks() { (old self).nodes_added() >= Int.max_value() - 1 }
+  claim if succeeds {
+    @nodes_added() - (old self).nodes_added()
+      == Int(not (old self).has_node(from)) + Int(not (old self).has_node(to))
+  }
 
   // It's refused exactly when existing edges lead back to its source, and then nothing changes.
   claim if fails Cycle { nodes } {
@@ -294,6 +307,7 @@ inline fn TopoOrder.insert(edit self, node: Node, end: End) -> Size {
     and not (old @table).is_used(result)
     and @table.is_used(result)
   claim @table.keeps_values_of(old @table) and @holds(node)
+  claim @nodes_added() == (old self).nodes_added() + 1
   claim every a: Node {
     @table.slot_of(a) == if @is_same(a, node) { some(result) } else { (old @table).slot_of(a) }
   }
@@ -336,6 +350,9 @@ inline fn TopoOrder.nodes_at(self, slots: [Size]) -> List<Node> {
 }
 
 // The claims above use these terms, which are never compiled.
+
+// How many nodes have ever been added, including those that were removed since.
+pub spec fn TopoOrder.nodes_added(self) -> Int { @graph.reach }
 
 // Whether two nodes have the same key.
 pub spec fn TopoOrder.is_same(self, a: Node, b: Node) -> Bool { @table.is_same(a, b) }

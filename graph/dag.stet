@@ -17,8 +17,8 @@ pub type Dag {
   pub readonly successors: List<Set<Size>> = [],
   pub readonly predecessors: List<Set<Size>> = [],
 
-  // Every rank that has been given out is between -reach and reach.
-  reach: Int = 0,
+  // How many times a vertex has been placed. Every rank is between -reach and reach.
+  pub readonly reach: Int = 0,
 
   // How many edges each vertex has lost since its sets last gave back their spare memory.
   losses: List<Int> = [],
@@ -31,6 +31,7 @@ pub type Dag {
   claim are_distinct(@ranks)
   claim @reach >= 0 and every rank in @ranks { -@reach <= rank <= @reach }
   claim point_forward(@successors, @ranks)
+  claim every pub method except [place] { @reach == old @reach }
 
 // So few lost edges aren't worth shrinking a set for, since it would often just grow again.
 const few_losses = 16
@@ -41,7 +42,7 @@ pub type End = first | last
 pub data Blocked { path: List<Size> }
 
 pub fn Dag.new() -> Dag {
-  claim result.ranks.size == 0
+  claim result.ranks.size == 0 and result.reach == 0
 
   Dag {}
 }
@@ -64,7 +65,7 @@ fn Dag.is_isolated(self, vertex: Size) -> Bool {
 // Puts a vertex that has no edges at one end of the order. It may be the next new vertex.
 pub fn Dag.place(edit self, vertex: Size, end: End) {
   require vertex == @ranks.size or @is_isolated(vertex)
-  claim @ranks.size == max(old @ranks.size, vertex + 1)
+  claim @ranks.size == max(old @ranks.size, vertex + 1) and @reach == old @reach + 1
   claim every a: Size, b: Size { @links(a, b) == (old self).links(a, b) }
 
   claim every other in 0..old @ranks.size {

@@ -35,3 +35,12 @@ test "an edge that would close a cycle is refused, and changes nothing" {
   expect dag.add_edge(1, 1) fails Blocked { path: [1] }
   expect dag == before
 }
+
+test "the last ranks that the counter can give are still in order" {
+  var dag = Dag { reach: Int.max_value() - 3 }
+  dag.place(0, :last)
+  dag.place(1, :first)
+  dag.place(2, :last)
+  expect dag.order() == [1, 0, 2]
+  expect dag.add_edge(2, 1) and dag.order() == [2, 0, 1]
+}
