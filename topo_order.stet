@@ -134,12 +134,7 @@ pub fn TopoOrder.predecessors(self, node: Node) -> List<Node> fails UnknownNode<
     @is_in_order(result) and every a: Node { @has_edge(a, node) == @lists(result, a) }
   }
 
-  slot = @known_slot(node)
-  sources = @graph.predecessors[slot].keys()
-
-  // An edge is looked up by its source, so this relies on the two directions agreeing.
-  prove every source: Size { sources.has(source) == @graph.links(source, slot) }
-  @in_order(sources)
+  @in_order(@graph.sources_of(@known_slot(node)))
 }
 
 // Adds a node at the end of the order. If the same node is already there, it returns false, and

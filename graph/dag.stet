@@ -53,6 +53,15 @@ pub fn Dag.has_edge(self, from: Size, to: Size) -> Bool {
   @successors[from].has(to)
 }
 
+// Lists the vertices that have an edge to this one.
+pub fn Dag.sources_of(self, vertex: Size) -> List<Size> {
+  require vertex < @ranks.size
+  claim result.all_distinct(source => source)
+  claim every source: Size { result.has(source) == @links(source, vertex) }
+
+  @predecessors[vertex].keys()
+}
+
 fn Dag.is_isolated(self, vertex: Size) -> Bool {
   claim if vertex < @ranks.size
       and every other: Size { not @links(vertex, other) and not @links(other, vertex) } {
