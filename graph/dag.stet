@@ -151,7 +151,18 @@ fn Dag.move_ahead(edit self, from: Size, to: Size) fails Blocked {
   :region(early) = backward else { panic("the forward search would have found this path") }
 
   proof regions_are_apart(self, early, late, from, to, early.size)
+
+  // An edge that enters early, or leaves late, has its other end outside the stretch that moves.
+  prove every a: Size, b: Size {
+    if @links(a, b) and early.has(b) and not early.has(a) { @ranks[a] < @ranks[to] }
+  }
+
+  prove every a: Size, b: Size {
+    if @links(a, b) and late.has(a) and not late.has(b) { @ranks[b] > @ranks[from] }
+  }
+
   reorder(edit @ranks, early, late)
+  prove moves_only_between(old @ranks, @ranks, from, to)
 }
 
 // Returns false if there was no such edge.
