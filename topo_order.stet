@@ -233,6 +233,8 @@ pub fn TopoOrder.add_edge(edit self, from: Node, to: Node) -> ignorable Bool fai
 
   // A new node goes where the edge will point forward, so it causes no search and no refusal.
   source = known_source else @insert(from, if known_target is none { :last } else { :first })
+
+  // A new source isn't the target, so the lookup above is still right.
   prove @table.slot_of(to) == known_target
   target = known_target else @insert(to, :last)
   prove @table.slot_of(from) == source and @table.slot_of(to) == target
