@@ -4,6 +4,13 @@
 - SPEC.md has the user bring "a way to compare nodes for lookup". A Stet type can't define its own
   `==` or hash, so that is taken to be a function from a node to its key. Two nodes are the same if
   their keys are equal. Without such a function, a node is its own key.
+- SPEC.md lets a backward edge move only nodes between its ends, even if one end has no edges yet.
+  So calling `add_node` for each new prerequisite, before its edge, can take quadratic time. May
+  such an end jump to the front or back of the order instead? That would need no search, but it
+  would pass nodes that aren't between the ends.
+- Should code under `must not panic` be able to use the package? It can't today. The 2^63rd node
+  would have to fail or renumber the order, and the checks on slots might have to be proved again by
+  each importer.
 
 ## What must always hold
 1. Every edge points forward: nothing is listed before something that it depends on.
@@ -14,6 +21,7 @@
 6. Adding a backward edge searches and moves only nodes between its ends.
 7. The value that added a node is the one that comes back, until the node is removed.
 8. No call panics, unless the key function does or 2^63 nodes have been added.
+9. Memory depends on how large the graph gets, and not on how long it's edited.
 
 ## Other rules
 - `UnknownNode` holds the value that was passed. If both nodes are unknown, it holds the first.

@@ -71,6 +71,10 @@ edge searches the nodes between its ends that are tied to them, looks at their e
 those nodes, which at worst is the whole graph. Everything else is a few hash lookups, on
 average. The memory of removed nodes and edges is reused.
 
+Many backward edges can take quadratic time. So add nodes in about the right order, or leave it to
+`add_edge`, which puts a new end where it needs no search. Putting 40,000 nodes one by one at the
+front of a chain took 8 ms with `add_edge` alone, and 38 s if `add_node` was called for each first.
+
 In a graph of a million Int nodes, we measured about 0.15 µs to add a forward edge with its new
 node, 20 ms to list the order, and 65 ms for an edge that moves every node. test/large.stet has
 these jobs.
@@ -86,9 +90,9 @@ these jobs.
   `UnknownNode` holds the value that you passed.
 - Only a backward edge changes the order of the nodes that are there, and a node that isn't between
   its ends keeps its place relative to every other.
-- Only a backward edge, or one from a node to itself, searches, and at most twice. Whether or not a
-  search finds a cycle, it only visits nodes from one end to the other, and none of them twice.
-  `add_edge` never loops forever.
+- `add_edge` only searches for a backward edge or one from a node to itself, and at most twice.
+  Whether or not a search finds a cycle, it only visits nodes from one end to the other, and none of
+  them twice. `add_edge` never loops forever.
 - No call panics until about 2^63 nodes have been added to one order, counting removed ones. Then
   `add_node` and `add_edge` may.
 
@@ -96,9 +100,11 @@ these jobs.
 - They're checked for the node types and key functions that this project uses: every call for Int,
   and most also for Text and for a record with a key function. If your own key function panics, so
   does the call. They don't cover running out of memory.
+- Your own claims can build on these, but `stet prove` may reject them if your key function can
+  panic, even by overflowing. So make a key such as `(row, column)`, and not `row * 1000 + column`.
 - They take `has_node` and `has_edge` as the meaning of what's in the graph.
 - A visit is a call of `visit` in graph/search.stet, which gets a node's edges. Any other work, such
-  as the reordering that follows a search, is only limited by a test.
+  as the reordering that follows a search, or any other call's, is only limited by a test.
 
 `stet add` reports that the package has 3 calls of `panic` and 23 unproved guards, because it
 doesn't use the claims. One of those panics is for 2^63 nodes. The other two and the guards are still
@@ -108,8 +114,8 @@ checked at run time, and within the bounds above they're proved never to fail. C
 ## What's only tested
 - A refusal's cycle is a shortest one, and a backward edge moves only nodes that a path ties to one
   of its ends. tests/model.tests checks these, and each call's answer, against a plain edge list.
-- Apart from `nodes`, a whole call does no more work in a larger graph, given the same nodes and
-  edges around it. test/work.sh counts the work of sample calls at two sizes.
+- Apart from `nodes`, a whole call does about the same work in a larger graph, on average, given the
+  same nodes and edges around it. test/work.sh counts the work of sample calls at two sizes.
 - Memory depends on how large the graph gets, and not on how long it's edited (test/memory.sh).
 - A failure prints a readable message.
 - A program whose key function can panic may still import the package (test/importer.sh).
