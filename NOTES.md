@@ -1,31 +1,32 @@
 # Notes
 
 ## Open questions
-- SPEC.md has the user bring "a way to compare nodes for lookup". A Stet type can't define its own
-  `==` or hash, so that is taken to be a function from a node to its key. Two nodes are the same if
-  their keys are equal. Without such a function, a node is its own key.
-- SPEC.md lets a backward edge move only nodes between its ends, even if one end has no edges yet.
-  So calling `add_node` for each new prerequisite, before its edge, can take quadratic time. May
-  such an end jump to the front or back of the order instead? That would need no search, but it
-  would pass nodes that aren't between the ends.
-- Should code under `must not panic` be able to use the package? It can't today. The 2^63rd node
-  would have to fail or renumber the order, and the checks on slots might have to be proved again by
-  each importer.
+None.
 
 ## What must always hold
 1. Every edge points forward: nothing is listed before something that it depends on.
 2. An edge is refused if it would close a cycle, even from a node to itself, and for no other reason.
-3. A refusal changes nothing, and its cycle is real: the proposed edge, and then edges that exist.
-4. No node or edge appears or disappears unless I asked for it, and each node is listed once.
+   A batch is refused if its end result would have a cycle, and for no other reason.
+3. A refusal changes nothing, not even the order, so a batch is all or nothing. Its cycle is real: a
+   proposed edge, and then edges that exist, or that the batch would have left.
+4. No node or edge appears or disappears unless I asked for it, and each node is listed once. A batch
+   leaves what its single calls would, made in the list's order with no edge ever refused.
 5. Removing an edge, or adding one that already points forward, moves nothing.
-6. Adding a backward edge searches and moves only nodes between its ends.
-7. The value that added a node is the one that comes back, until the node is removed.
+6. Adding a backward edge searches and moves only nodes between its ends. A batch searches and moves
+   only nodes between the ends of some backward edge. That's an edge that it leaves, and that would
+   point backward if new nodes went where the single calls put them and nothing moved.
+7. The value that added a node is the one that comes back, until the node is removed. A node that a
+   batch removes and adds again is a new one.
 8. No call panics, unless the key function does or 2^63 nodes have been added.
 9. Memory depends on how large the graph gets, and not on how long it's edited.
+10. A batch never takes quadratic time. Changing one formula by a batch, accepted or refused, costs
+    about what the single calls do, however large the graph.
 
 ## Other rules
 - `UnknownNode` holds the value that was passed. If both nodes are unknown, it holds the first.
 - A node from `add_node` goes last. So does a new end of an edge, except that a new source goes
-  first if its target is already there.
+  first if its target is already there. In a batch, that's judged at the edge's place in the list.
 - A refused edge from an unknown node to itself doesn't add that node. Its cycle holds the
   source's value twice.
+- A batch of one change gives the same answer and order as the single call. A longer one may give
+  another order than its single calls would.
