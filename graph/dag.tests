@@ -1,9 +1,4 @@
-fn dag_of(size: Size, edges: [(Size, Size)]) -> Dag {
-  var dag = Dag.new()
-  for vertex in 0..size { dag.place(vertex, :last) }
-  for (from, to) in edges { _ = dag.add_edge(from, to) }
-  dag
-}
+import ./samples { dag_of }
 
 fn Dag.order(self) -> List<Int> {
   List.filled_by(@ranks.size, vertex => vertex).sorted_by(vertex => @ranks[vertex])

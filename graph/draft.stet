@@ -1,0 +1,60 @@
+// What a batch would do to a graph, kept beside it. The graph itself isn't touched, so a refusal
+// has nothing to undo, and each change here takes a few hash lookups.
+
+import ./dag { Dag, End, out_of_ranks }
+
+pub type Edge = (Size, Size)
+
+// Every method has to be given the same graph. New vertices are numbered on from that graph's, and
+// no number is used twice, so the edges of a dropped vertex can stay here and just be ignored.
+pub type Draft {
+  // The end of the order that each new vertex joins.
+  pub readonly ends: List<End> = [],
+  pub readonly dropped: Set<Size> = Set(),
+
+  // The graph's edges that are removed, and the edges that it doesn't have yet.
+  pub readonly cut: Set<Edge> = Set(),
+  added: Set<Edge> = Set(),
+}
+
+pub fn Draft.new() -> Draft { Draft {} }
+
+pub fn Draft.has_edge(self, dag: Dag, from: Size, to: Size) -> Bool {
+  not @dropped.has(from)
+    and not @dropped.has(to)
+    and if is_old(dag, from, to) { not @cut.has((from, to)) } else { @added.has((from, to)) }
+}
+
+fn is_old(dag: Dag, from: Size, to: Size) -> Bool {
+  from < dag.ranks.size and dag.has_edge(from, to)
+}
+
+// Lists the edges that the graph would gain.
+pub fn Draft.new_edges(self) -> List<Edge> {
+  @added.keys().filter(((from, to)) => not @dropped.has(from) and not @dropped.has(to))
+}
+
+// Returns the rank that a vertex would have if nothing moved.
+pub fn Draft.rank(self, dag: Dag, vertex: Size) -> Int {
+  if vertex < dag.ranks.size { return dag.ranks[vertex] }
+  earlier = vertex - dag.ranks.size
+  reach = dag.reach.checked_add(earlier + 1) else out_of_ranks()
+  if @ends[earlier] is :first { -reach } else { reach }
+}
+
+pub fn Draft.add_vertex(edit self, dag: Dag, end: End) -> Size {
+  @ends.push(end)
+  dag.ranks.size + @ends.size - 1
+}
+
+pub fn Draft.drop_vertex(edit self, vertex: Size) { @dropped.add(vertex) }
+
+// Returns false if the edge was already there. Neither end may have been dropped.
+pub fn Draft.add_edge(edit self, dag: Dag, from: Size, to: Size) -> Bool {
+  if is_old(dag, from, to) { @cut.swap_remove((from, to)) } else { @added.add((from, to)) }
+}
+
+// Returns false if there was no such edge. Neither end may have been dropped.
+pub fn Draft.remove_edge(edit self, dag: Dag, from: Size, to: Size) -> Bool {
+  if is_old(dag, from, to) { @cut.add((from, to)) } else { @added.swap_remove((from, to)) }
+}
