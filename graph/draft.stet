@@ -20,9 +20,12 @@ pub type Draft {
 pub fn Draft.new() -> Draft { Draft {} }
 
 pub fn Draft.has_edge(self, dag: Dag, from: Size, to: Size) -> Bool {
-  not @dropped.has(from)
-    and not @dropped.has(to)
-    and if is_old(dag, from, to) { not @cut.has((from, to)) } else { @added.has((from, to)) }
+  (is_old(dag, from, to) or @added.has((from, to))) and @keeps(from, to)
+}
+
+// Says whether an edge that the graph has, or that was added, is still there.
+pub fn Draft.keeps(self, from: Size, to: Size) -> Bool {
+  not @dropped.has(from) and not @dropped.has(to) and not @cut.has((from, to))
 }
 
 fn is_old(dag: Dag, from: Size, to: Size) -> Bool {
@@ -31,7 +34,7 @@ fn is_old(dag: Dag, from: Size, to: Size) -> Bool {
 
 // Lists the edges that the graph would gain.
 pub fn Draft.new_edges(self) -> List<Edge> {
-  @added.keys().filter(((from, to)) => not @dropped.has(from) and not @dropped.has(to))
+  @added.keys().filter(((from, to)) => @keeps(from, to))
 }
 
 // Returns the rank that a vertex would have if nothing moved.

@@ -1,0 +1,112 @@
+// The graph that a draft would leave, in an order that can be searched and changed without touching
+// the real one. Its edges needn't point forward yet, and may form cycles.
+
+import ./dag { Dag }
+import ./draft { Draft, Edge }
+import ./stretch { Stretch }
+
+pub type Layout {
+  dag: read Dag,
+  draft: read Draft,
+
+  // The draft's new edges, by their sources and by their targets.
+  new_successors: Map<Size, List<Size>> = Map(),
+  new_predecessors: Map<Size, List<Size>> = Map(),
+
+  // The ranks that take the place of the draft's.
+  moved: Map<Size, Int> = Map(),
+}
+
+pub type Direction = downstream | upstream
+
+// The vertices that a search reached, in turn, each with the one that it was reached from.
+pub type Reached = Map<Size, Size>
+
+pub fn Layout.new(dag: Dag, draft: Draft) -> Layout {
+  var layout = Layout { dag, draft }
+  for (from, to) in draft.new_edges() {
+    layout.new_successors.get_or_insert(from, []).push(to)
+    layout.new_predecessors.get_or_insert(to, []).push(from)
+  }
+
+  layout
+}
+
+pub fn Layout.rank(self, vertex: Size) -> Int { @moved.get(vertex) else @draft.rank(@dag, vertex) }
+
+// An edge from a vertex to itself counts as backward.
+pub fn Layout.is_backward(self, edge: Edge) -> Bool { @rank(edge.0) >= @rank(edge.1) }
+
+// Returns the ranks between a backward edge's ends.
+pub fn Layout.span(self, edge: Edge) -> Stretch {
+  Stretch { low: @rank(edge.1), high: @rank(edge.0) }
+}
+
+// Lists a vertex's neighbors that lie within a stretch.
+pub fn Layout.neighbors(self, vertex: Size, direction: Direction, stretch: Stretch) -> List<Size> {
+  is_down = direction is :downstream
+  var found = List<Size>()
+  if (if is_down { @dag.successors } else { @dag.predecessors }).get(vertex) is some(others) {
+    for other in others {
+      (from, to) = if is_down { (vertex, other) } else { (other, vertex) }
+      if stretch.has(@rank(other)) and @draft.keeps(from, to) { found.push(other) }
+    }
+  }
+
+  if (if is_down { @new_successors } else { @new_predecessors }).get(vertex) is some(others) {
+    for other in others {
+      if stretch.has(@rank(other)) { found.push(other) }
+    }
+  }
+
+  found
+}
+
+// Follows edges breadth first, within a stretch, and stops early if it reaches the goal.
+pub fn Layout.search(
+  self,
+  starts: [Size],
+  direction: Direction,
+  stretch: Stretch,
+  goal: Size? = none,
+) -> Reached {
+  var reached = Map.of(starts, start => (start, start)), at: Size = 0
+  while at < reached.size and not (goal is some(wanted) and reached.has(wanted)) {
+    vertex = reached.key_at(at)
+    for next in @neighbors(vertex, direction, stretch) {
+      _ = reached.position_or_insert(next, vertex)
+    }
+
+    at += 1
+  }
+
+  reached
+}
+
+// Returns a shortest path within a stretch, if there is one.
+pub fn Layout.path(self, start: Size, goal: Size, stretch: Stretch) -> List<Size>? {
+  reached = @search([start], :downstream, stretch, goal)
+  var path: List<Size> = [goal], at = goal
+  while at != start {
+    at = try reached.get(at)
+    path.push(at)
+  }
+
+  path.reverse()
+  path
+}
+
+pub fn Layout.in_order(self, take vertices: List<Size>) -> List<Size> {
+  vertices.sort_by_int(vertex => @rank(vertex))
+  vertices
+}
+
+// Puts these vertices in this order, using the ranks that they already hold.
+pub fn Layout.rearrange(edit self, vertices: [Size]) {
+  var pool = vertices.map(vertex => @rank(vertex))
+  pool.sort_by_int(rank => rank)
+  for at, vertex in vertices { @moved[vertex] = pool[at] }
+}
+
+// Lists every vertex that has been rearranged, in its new order.
+pub fn Layout.movers(self) -> List<Size> { @in_order(@moved.keys()) }
