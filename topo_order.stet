@@ -6,9 +6,11 @@ pub module
 // Nothing in this package uses `proved require` or a `must` line. Either would make every program
 // that imports it repeat these proofs for its own key function, and be rejected if that can panic.
 
-part graph/order_lemmas
+part graph/batch, graph/order_lemmas
 
+import ./graph/arrange { Circular, arrange }
 import ./graph/dag { Blocked, Dag, End, out_of_ranks }
+import ./graph/draft { Draft }
 import ./graph/node_table { NodeTable }
 
 // Nodes are looked up by a key of type Id. Make an order with new or keyed_by.
@@ -17,13 +19,16 @@ pub type TopoOrder<Node: Owned + Copy, Id: Key + Owned + Copy> {
   table: NodeTable<Node, Id>,
   graph: Dag,
 }
-  // The key function never changes, and no stored value is ever replaced by one with the same key.
-  claim every pub method {
-    @table.has_keys_of(old @table) and @table.keeps_values_of(old @table)
-  }
+  // The key function never changes.
+  claim every pub method { @table.has_keys_of(old @table) }
+
+  // No stored value is replaced by one with the same key, though a batch may remove it first.
+  claim every pub method except [apply] { @table.keeps_values_of(old @table) }
 
   // Only adding a node uses up a rank.
-  claim every pub method except [add_node, add_edge] { @nodes_added() == (old self).nodes_added() }
+  claim every pub method except [add_node, add_edge, apply] {
+    @nodes_added() == (old self).nodes_added()
+  }
 
   // Each slot has a vertex, and a vacant slot has no edges.
   claim @table.slot_count() == @graph.ranks.size
@@ -31,8 +36,15 @@ pub type TopoOrder<Node: Owned + Copy, Id: Key + Owned + Copy> {
     if @graph.links(a, b) { @table.is_used(a) and @table.is_used(b) }
   }
 
-// Why an edge was refused. The nodes begin with that edge's two ends, and then follow existing
-// edges back to the first, as in [c, a, b, c]. An edge from a to itself gives [a, a].
+// One of the changes in a batch. Each is named for the single call that it stands for.
+pub type Change<Node: Owned> =
+  | add_node(Node)
+  | remove_node(Node)
+  | add_edge(Node, Node)
+  | remove_edge(Node, Node)
+
+// Why an edge or a batch was refused. The nodes begin with a proposed edge's two ends, and then
+// follow edges back to the first, as in [c, a, b, c]. An edge from a to itself gives [a, a].
 pub data Cycle<Node: Owned> { nodes: List<Node> }
 
 Cycle<Node: Owned + Shown> is Shown {
@@ -296,6 +308,22 @@ pub fn TopoOrder.remove_node(edit self, node: Node) -> ignorable Bool {
   slot = @table.remove(node) else return false
   @graph.isolate(slot)
   true
+}
+
+// Makes all of these changes, in turn, or none of them. Only the end result is judged: if that has
+// a cycle, it fails and changes nothing. It returns false if no change had anything to do.
+pub fn TopoOrder.apply(edit self, changes: [Change<Node>]) -> ignorable Bool fails Cycle<Node> {
+  var batch = Batch<Node, Id> {}, has_effect = false
+  for change in changes {
+    if batch.add(self, change) { has_effect = true }
+  }
+
+  movers = arrange(@graph, batch.draft) catch Circular { source, path } {
+    fail Cycle { nodes: ([source] + path).map(vertex => batch.node_at(self, vertex)) }
+  }
+
+  @commit(batch, movers)
+  has_effect
 }
 
 // This and nodes_at are inline, so that the proof that they don't panic has their callers' facts.

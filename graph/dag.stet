@@ -5,6 +5,7 @@ part dag_lemmas
 
 import ./reorder { reorder }
 import ./search { search }
+import ./stretch { Stretch, join, stretch_at }
 import ./terms {
   are_distinct, are_mirrored, grows_from, is_closed, is_link, is_path, lies_between,
   moves_only_between, point_forward, stay_in_range,
@@ -164,6 +165,48 @@ fn Dag.move_ahead(edit self, from: Size, to: Size) fails Blocked {
   reorder(edit @ranks, early, late)
   prove moves_only_between(old @ranks, @ranks, from, to)
 }
+
+// Adds edges with no search, given the vertices that have to trade ranks for them, in their new
+// order. That order isn't trusted: this panics if it breaks a rule.
+pub fn Dag.add_edges(edit self, edges: [(Size, Size)], movers: [Size]) {
+  backward = edges.filter(((from, to)) => @ranks[from] > @ranks[to])
+  @rearrange(movers, join(backward.map(((from, to)) => Stretch {
+    low: @ranks[to],
+    high: @ranks[from],
+  })))
+
+  for (from, to) in edges {
+    if @ranks[from] >= @ranks[to] { bad_order() }
+    @predecessors[to].add(from)
+    @successors[from].add(to)
+  }
+}
+
+// Puts these vertices in this order, using the ranks that they already hold. Each has to stay
+// within one of the stretches.
+fn Dag.rearrange(edit self, movers: [Size], stretches: [Stretch]) {
+  were = movers.map(vertex => @ranks[vertex])
+  var pool = copy were
+  pool.sort_by_int(rank => rank)
+  for at, vertex in movers {
+    if at > 0 and pool[at - 1] == pool[at] { bad_order() }
+    if not (stretch_at(stretches, were[at]) is some(stretch) and stretch.has(pool[at])) {
+      bad_order()
+    }
+
+    @ranks[vertex] = pool[at]
+  }
+
+  // A vertex can only have passed neighbors on the side that it moved toward. The search that moved
+  // it looked at those too, while there may be any number on the other side.
+  for at, vertex in movers {
+    rank = pool[at]
+    if rank > were[at] and @successors[vertex].any(next => @ranks[next] <= rank) { bad_order() }
+    if rank < were[at] and @predecessors[vertex].any(next => @ranks[next] >= rank) { bad_order() }
+  }
+}
+
+fn bad_order() -> never { panic("the order that was found for a batch breaks a rule") }
 
 // Returns false if there was no such edge.
 pub fn Dag.remove_edge(edit self, from: Size, to: Size) -> Bool {

@@ -22,6 +22,8 @@ pub fn NodeTable.new(take key_of: fn(Node) -> Id) -> NodeTable<Node, Id> {
 
 pub fn NodeTable.size(self) -> Size { @slots.size }
 
+pub fn NodeTable.key(self, node: Node) -> Id { @key_of(node) }
+
 pub fn NodeTable.is_same(self, a: Node, b: Node) -> Bool { @key_of(a) == @key_of(b) }
 
 pub fn NodeTable.slot_of(self, node: Node) -> Size? { try @slots.get(@key_of(node)) }

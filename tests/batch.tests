@@ -1,0 +1,82 @@
+// Examples of a batch, as an importer would write them.
+
+import topo_order { Change, Cycle, TopoOrder }
+
+type Order = TopoOrder<Text, Text>
+
+fn order_of(nodes: [Text], edges: [(Text, Text)]) -> Order {
+  var order = topo_order.new<Text>()
+  for node in nodes { order.add_node(node) }
+  for (from, to) in edges { order.add_edge(from, to) }
+  order
+}
+
+fn edges_of(order: Order) -> List<(Text, Text)> {
+  order.nodes().flat_map(from => order.successors(from).map(to => (from, to)))
+}
+
+test "a refused batch changes nothing, not even the order" {
+  var order = order_of(["a", "b", "c"], [("a", "c")])
+  expect order.apply([:add_node("x"), :add_edge("b", "a"), :add_edge("c", "a")]) fails Cycle {
+    nodes: ["c", "a", "c"],
+  }
+
+  expect order.nodes() == ["a", "b", "c"] and edges_of(order) == [("a", "c")]
+}
+
+test "a cycle that's closed and broken again does no harm" {
+  var order = order_of([], [("a", "b")])
+  expect order.apply([:add_edge("b", "a"), :remove_edge("a", "b")])
+  expect order.nodes() == ["b", "a"] and edges_of(order) == [("b", "a")]
+}
+
+test "only the backward edges that are left move anything" {
+  var order = order_of(["p", "a", "b", "c", "m", "d", "e"], [])
+  expect order.apply([
+    :add_edge("b", "a"),
+    :add_edge("c", "b"),
+    :add_edge("e", "d"),
+    :add_edge("m", "p"),
+    :remove_edge("m", "p"),
+  ])
+
+  expect order.nodes() == ["p", "c", "b", "a", "m", "e", "d"]
+}
+
+test "new nodes go where the single calls put them, and a batch with nothing to do returns false" {
+  var order = order_of([], [])
+  changes: List<Change<Text>> = [:add_edge("a", "b"), :add_node("z"), :add_edge("c", "a")]
+  expect order.apply(changes) and order.nodes() == ["c", "a", "b", "z"]
+  expect not order.apply(changes) and not order.apply([])
+  expect order.nodes() == ["c", "a", "b", "z"]
+}
+
+fn lower(name: Text) -> Text { name.lower_ascii() }
+
+test "a node that's removed and added again is a new node" {
+  var order = topo_order.keyed_by(lower)
+  order.add_edge("A", "B")
+  order.add_edge("B", "C")
+  expect order.apply([:remove_node("b"), :add_node("b"), :add_edge("c", "b"), :add_node("a")])
+  expect order.nodes() == ["A", "C", "b"] and edges_of(order) == [("C", "b")]
+}
+
+test "a cycle holds the values that would have been stored" {
+  var order = topo_order.keyed_by(lower)
+  order.add_edge("A", "B")
+  expect order.apply([:remove_node("b"), :add_edge("a", "b"), :add_edge("B", "a")]) fails Cycle {
+    nodes: ["b", "A", "b"],
+  }
+
+  expect order.nodes() == ["A", "B"]
+}
+
+test "a cycle may be made of new nodes alone" {
+  var order = order_of([], [])
+  expect order.apply([:add_edge("a", "b"), :add_edge("b", "c"), :add_edge("c", "a")]) fails cycle
+    and cycle.nodes.join("") is "abca" | "bcab" | "cabc"
+  expect order.apply([:add_edge("s", "s")]) fails Cycle { nodes: ["s", "s"] }
+  expect order.nodes() == []
+  expect order.apply([:add_edge("s", "s"), :remove_edge("s", "s")])
+  expect order.nodes() == ["s"] and edges_of(order) == []
+}
