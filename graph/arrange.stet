@@ -1,48 +1,137 @@
 // Finds an order in which all of a draft's edges point forward, or else a cycle.
+//
+// There are two ways to turn the backward edges, and either can be far the slower. One at a time,
+// they may search the same vertices over and over. All at once, they may search a long stretch that
+// the single calls never would, because an early edge is refused, or happens to turn the later
+// ones. So the two ways take turns, with about equal work, and the total is a few times that of the
+// quicker.
 
 import ./dag { Dag }
 import ./draft { Draft, Edge }
 import ./layout { Layout }
-import ./stretch { join, stretch_at }
+import ./stretch { Stretch, join, stretch_at }
 
 // The source of a new edge, and then a shortest path from its target back to it.
 pub data Circular { source: Size, path: List<Size> }
 
+// A backward edge that lies on a cycle.
+data Stuck { edge: Edge }
+
+// Two searches come to an edge and its two ends once each, so with this much work for each new
+// edge, a graph that's all new is sorted at the first try.
+const work_per_edge = 6
+
 // Returns the vertices that have to trade ranks, in their new order.
 pub fn arrange(dag: Dag, draft: Draft) -> List<Size> fails Circular {
-  backward = draft.new_edges().filter(((from, to)) => draft.rank(dag, from) >= draft.rank(dag, to))
+  edges = draft.new_edges()
+  backward = edges.filter(((from, to)) => draft.rank(dag, from) >= draft.rank(dag, to))
   if backward.is_empty() { return [] }
 
   var layout = Layout.new(dag, draft)
-  for edge in backward {
-    if not turn_one(edit layout, edge) { fail cycle_from(layout, edge, backward) }
+  turn(edit layout, backward, work_per_edge * edges.size) catch Stuck { edge } {
+    fail cycle_from(edit layout, edge, backward)
   }
 
   layout.movers()
 }
 
-// Makes an edge point forward as Dag.add_edge would, or returns false if that finds a way back. An
-// edge that already points forward still does afterward.
-fn turn_one(edit layout: Layout, edge: Edge) -> Bool {
-  if not layout.is_backward(edge) { return true }
+// Makes every edge point forward. No step of this turns a forward edge backward.
+fn turn(edit layout: Layout, backward: [Edge], first_allowance: Int) fails Stuck {
+  var allowance = first_allowance, at: Size = 0
+  while at < backward.size and not turn_all(edit layout, backward[at..], allowance) {
+    start = layout.work
+    while at < backward.size and layout.work - start <= allowance {
+      turn_one(edit layout, backward[at])
+      at += 1
+    }
+
+    allowance += layout.work - start
+  }
+}
+
+// Turns an edge as Dag.add_edge would.
+fn turn_one(edit layout: Layout, edge: Edge) fails Stuck {
+  if not layout.is_backward(edge) { return }
   (from, to) = edge
   span = layout.span(edge)
   late = layout.search([to], :downstream, span, from)
-  if late.has(from) { return false }
+  if late.has(from) { fail Stuck { edge } }
   early = layout.search([from], :upstream, span)
   layout.rearrange(layout.in_order(early.keys()) + layout.in_order(late.keys()))
+}
+
+// Turns the edges with two searches of each stretch, or returns false once that takes more work
+// than it's allowed. The stretches that it has finished stay done.
+fn turn_all(edit layout: Layout, edges: [Edge], allowance: Int) -> Bool fails Stuck {
+  limit = layout.work + allowance
+  backward = edges.filter(edge => layout.is_backward(edge))
+  stretches = join(backward.map(edge => layout.span(edge)))
+  for stretch, group in backward.group_by(edge => stretch_of(layout, edge, stretches)) {
+    late = layout.search(group.map(edge => edge.1), :downstream, stretch, limit: limit)
+    early = layout.search(group.map(edge => edge.0), :upstream, stretch, limit: limit)
+    if layout.work > limit { return false }
+
+    // As with one edge, what's only early moves toward the front, and what's only late toward the
+    // back. What's both has no neighbor in the stretch that stays, so it may go anywhere between
+    // them.
+    front = layout.in_order(early.keys().filter(vertex => not late.has(vertex)))
+    middle = layout.in_order(early.keys().filter(vertex => late.has(vertex)))
+    back = layout.in_order(late.keys().filter(vertex => not early.has(vertex)))
+    layout.rearrange(front + sorted(layout, middle, stretch) + back)
+  }
+
   true
 }
 
+// Lists these vertices so that each comes after those that have an edge to it. It goes depth first,
+// on a stack of its own.
+fn sorted(layout: Layout, vertices: [Size], stretch: Stretch) -> List<Size> fails Stuck {
+  var result = List<Size>(), unlisted = Set.of(vertices), stack = vertices.reversed()
+
+  // Each of these is waiting for the next, which has an edge to it.
+  var waiting = Set<Size>()
+  while stack.pop() is some(vertex) {
+    if waiting.swap_remove(vertex) {
+      unlisted.swap_remove(vertex)
+      result.push(vertex)
+    } else if unlisted.has(vertex) {
+      waiting.add(vertex)
+      stack.push(vertex)
+      for source in layout.neighbors(vertex, :upstream, stretch) {
+        if waiting.position(source) is some(at) {
+          fail Stuck { edge: backward_edge(layout, waiting.keys()[at..] + [source]) }
+        }
+
+        stack.push(source)
+      }
+    }
+  }
+
+  result
+}
+
+// Returns a backward edge of a cycle, in which each vertex has an edge to the one before it.
+fn backward_edge(layout: Layout, cycle: [Size]) -> Edge {
+  for at in 1..cycle.size {
+    if layout.is_backward((cycle[at], cycle[at - 1])) { return (cycle[at], cycle[at - 1]) }
+  }
+
+  panic("forward edges alone can't form a cycle")
+}
+
 // Returns a shortest cycle that begins with a backward edge, given that it lies on one.
-fn cycle_from(layout: Layout, edge: Edge, backward: [Edge]) -> Circular {
+fn cycle_from(edit layout: Layout, edge: Edge, backward: [Edge]) -> Circular {
   (from, to) = edge
 
   // Other backward edges may give a shorter way that strays from between these ends. But it can't
   // use one into its own start, so a formula's other inputs don't widen the search.
   others = backward.filter(other => other.1 != to and layout.is_backward(other))
   stretches = join((others + [edge]).map(each => layout.span(each)))
-  stretch = stretch_at(stretches, layout.rank(to)) else panic("the edge's own span has its target")
+  stretch = stretch_of(layout, edge, stretches)
   path = layout.path(to, from, stretch) else panic("a cycle lies within one stretch")
   Circular { source: from, path }
+}
+
+fn stretch_of(layout: Layout, edge: Edge, stretches: [Stretch]) -> Stretch {
+  stretch_at(stretches, layout.rank(edge.1)) else panic("the edge's own span was joined into one")
 }

@@ -15,6 +15,9 @@ pub type Layout {
 
   // The ranks that take the place of the draft's.
   moved: Map<Size, Int> = Map(),
+
+  // How many vertices and edges the searches have come to, in all.
+  pub readonly work: Int = 0,
 }
 
 pub type Direction = downstream | upstream
@@ -42,18 +45,25 @@ pub fn Layout.span(self, edge: Edge) -> Stretch {
   Stretch { low: @rank(edge.1), high: @rank(edge.0) }
 }
 
+fn Layout.old_links(self, vertex: Size, direction: Direction) -> read Set<Size>? {
+  if direction is :downstream { @dag.successors.get(vertex) } else { @dag.predecessors.get(vertex) }
+}
+
+fn Layout.new_links(self, vertex: Size, direction: Direction) -> read List<Size>? {
+  if direction is :downstream { @new_successors.get(vertex) } else { @new_predecessors.get(vertex) }
+}
+
 // Lists a vertex's neighbors that lie within a stretch.
 pub fn Layout.neighbors(self, vertex: Size, direction: Direction, stretch: Stretch) -> List<Size> {
-  is_down = direction is :downstream
   var found = List<Size>()
-  if (if is_down { @dag.successors } else { @dag.predecessors }).get(vertex) is some(others) {
+  if @old_links(vertex, direction) is some(others) {
     for other in others {
-      (from, to) = if is_down { (vertex, other) } else { (other, vertex) }
+      (from, to) = if direction is :downstream { (vertex, other) } else { (other, vertex) }
       if stretch.has(@rank(other)) and @draft.keeps(from, to) { found.push(other) }
     }
   }
 
-  if (if is_down { @new_successors } else { @new_predecessors }).get(vertex) is some(others) {
+  if @new_links(vertex, direction) is some(others) {
     for other in others {
       if stretch.has(@rank(other)) { found.push(other) }
     }
@@ -62,17 +72,23 @@ pub fn Layout.neighbors(self, vertex: Size, direction: Direction, stretch: Stret
   found
 }
 
-// Follows edges breadth first, within a stretch, and stops early if it reaches the goal.
+// Follows edges breadth first, within a stretch. It stops early if it reaches the goal, or if
+// `work` passes the limit, which it finds out before it reads a vertex's edges.
 pub fn Layout.search(
-  self,
+  edit self,
   starts: [Size],
   direction: Direction,
   stretch: Stretch,
   goal: Size? = none,
+  limit: Int = Int.max_value(),
 ) -> Reached {
   var reached = Map.of(starts, start => (start, start)), at: Size = 0
   while at < reached.size and not (goal is some(wanted) and reached.has(wanted)) {
     vertex = reached.key_at(at)
+    @work += 1
+      + (@old_links(vertex, direction)?.size else 0)
+      + (@new_links(vertex, direction)?.size else 0)
+    if @work > limit { break }
     for next in @neighbors(vertex, direction, stretch) {
       _ = reached.position_or_insert(next, vertex)
     }
@@ -84,7 +100,7 @@ pub fn Layout.search(
 }
 
 // Returns a shortest path within a stretch, if there is one.
-pub fn Layout.path(self, start: Size, goal: Size, stretch: Stretch) -> List<Size>? {
+pub fn Layout.path(edit self, start: Size, goal: Size, stretch: Stretch) -> List<Size>? {
   reached = @search([start], :downstream, stretch, goal)
   var path: List<Size> = [goal], at = goal
   while at != start {

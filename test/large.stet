@@ -1,7 +1,7 @@
 // Runs large graphs through each call, checks the answers, and prints how long each job took. Its
 // argument is the number of nodes.
 import random
-import topo_order
+import topo_order { Change, TopoOrder }
 
 fn check(holds: Bool, rule: Str) {
   if not holds { panic("broken: {rule}") }
@@ -69,6 +69,76 @@ fn random_edges(size: Int, count: Int) {
   timed("remove those edges", () => for (from, to) in accepted { order.remove_edge(from, to) })
 }
 
+fn reversed_chain(size: Int) {
+  var order = topo_order.new<Int>(), changes = List<Change<Int>>()
+  for n in 0..size { changes.push(:add_node(n)) }
+  for n in 1..size { changes.push(:add_edge(n, n - 1)) }
+  timed("load a chain whose every edge is backward", () => _ = order.apply(changes))
+  check(order.nodes() == List.filled_by(size, n => size - 1 - n), "it's reversed")
+}
+
+// The links agree with a shuffled order of the tasks, and are listed in no order.
+fn saved_plan(size: Int) {
+  var rng = random.new(1), tasks = List.filled_by(size, n => n), links = List<(Int, Int)>()
+  rng.shuffle(edit tasks)
+  while links.size < 3 * size {
+    (a, b) = (rng.below(size), rng.below(size))
+    if a < b { links.push((tasks[a], tasks[b])) }
+  }
+
+  var order = topo_order.new<Int>(), changes = List<Change<Int>>()
+  for n in 0..size { changes.push(:add_node(n)) }
+  for (from, to) in links { changes.push(:add_edge(from, to)) }
+  circular = changes + [:add_edge(links[0].1, links[0].0)]
+  timed("refuse a saved plan with one bad link", () => _ = refusal(edit order, circular))
+  check(order.size() == 0, "nothing was added")
+  timed("load {size} tasks and {links.size} links", () => _ = order.apply(changes))
+  for (from, to) in links {
+    check(order.comes_before(from, to), "each link points forward")
+  }
+
+  changes.clear()
+  for (from, to) in links {
+    changes.extend([:add_edge(to, from), :remove_edge(from, to)])
+  }
+
+  timed("reverse every link", () => _ = order.apply(changes))
+  for (from, to) in links {
+    check(order.comes_before(to, from), "each link was reversed")
+  }
+}
+
+fn refused_formula(size: Int) {
+  var order = topo_order.new<Int>()
+  for n in 1..size { order.add_edge(n - 1, n) }
+  mid = size / 2
+  timed(
+    "refuse a small batch in a chain of {size}, 10,000 times",
+    () => for _ in 0..10_000 {
+      cycle = refusal(edit order, [:add_node(-1), :add_edge(mid + 1, mid)])
+      check(cycle == [mid + 1, mid, mid + 1], "the cycle is the short one")
+    },
+  )
+
+  check(order.nodes() == List.filled_by(size, n => n), "the chain is as it was")
+  timed("refuse a batch by a cycle through all of it", () => {
+    check(
+      refusal(edit order, [:add_edge(size - 1, 0)]).size == size + 1,
+      "the cycle has every node",
+    )
+  })
+
+  order.add_node(size)
+  timed("move all of it by a batch", () => _ = order.apply([:add_edge(size, 0)]))
+  check(order.nodes() == [size] + List.filled_by(size, n => n), "the new node is first")
+}
+
+// Returns the cycle for which a batch is refused.
+fn refusal(edit order: TopoOrder<Int, Int>, changes: [Change<Int>]) -> List<Int> {
+  order.apply(changes) catch cycle { return cycle.nodes }
+  panic("broken: the batch is refused")
+}
+
 fn main() {
   size = match Env.args() {
     [arg] => arg.to_int() else panic("the argument is a number")
@@ -80,4 +150,7 @@ fn main() {
   hub(size)
   random_edges(size, size)
   random_edges(size / 100, size / 20)
+  reversed_chain(size)
+  saved_plan(size / 2)
+  refused_formula(5 * size)
 }

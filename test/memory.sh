@@ -32,6 +32,21 @@ fn replace_nodes(rounds: Int) -> Bool {
   order.size() == 1001
 }
 
+// Each batch gives another hub 1,000 new nodes, and removes those of the last round. One like it is
+// refused first.
+fn edit_by_batches(rounds: Int) -> Bool {
+  var order = new<Int>()
+  for n in 0..100 { order.add_node(-1 - n) }
+  for round in 0..rounds {
+    var changes = List<Change<Int>>()
+    for n in 1000 * (round + 1)..1000 * (round + 2) {
+      changes.extend([:add_node(n), :add_edge(n, -1 - round), :remove_node(n - 1000)])
+    }
+    _ = order.apply(changes + [:add_edge(0, 0)]) catch _ { order.apply(changes) catch _ { false } }
+  }
+  order.size() == 1100
+}
+
 // Each round offers 1,000 edges between random nodes and a random hub, which may be refused or move
 // things. It then takes back each one in a random way. The hubs are never removed.
 fn edit_at_random(rounds: Int, seed: u64) -> Bool {
@@ -77,5 +92,6 @@ for direction in outward inward; do
 done
 
 stays_level 'replace_nodes(rounds)'
+stays_level 'edit_by_batches(rounds)'
 for seed in 1 2 3; do stays_level "edit_at_random(rounds, $seed)"; done
 exit $status

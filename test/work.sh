@@ -61,3 +61,54 @@ is_local 'order.successors(mid) == [mid + 2] and order.predecessors(mid) == [mid
 hub='for n in 0..size { order.add_edge(-1, n) }'
 measure "$hub; order.successors(-1).all(n => order.remove_edge(-1, n))"
 [ "$large" -le $((200 * small)) ] || { echo "broken: a larger hub's edges cost more" >&2; exit 1; }
+
+accepted() { is_local "order.apply([$1])"; }
+
+# The second argument is the size of the cycle.
+refused() { is_local "(not order.apply([$1])) catch cycle { cycle.nodes.size == $2 }"; }
+
+# A formula that's changed by a batch, and one that's refused.
+accepted ':remove_edge(mid - 2, mid), :add_edge(mid + 5, mid), :add_edge(mid + 9, mid)'
+refused ':add_node(-3), :add_edge(mid + 10, mid)' 7
+
+# The single calls are quick here, though much of the graph is tied to some backward edge. In the
+# first they stop at a cycle, in the second one edge turns the other, and in the third a short edge
+# lies within a long one that has nothing to do with it.
+refused ':add_edge(mid + 10, mid), :add_edge(-2, mid)' 7
+accepted ':add_edge(-2, -1), :add_edge(size - 1, -1)'
+accepted ':add_edge(-2, -1), :add_edge(mid + 9, mid)'
+
+# Judges a line that fills a batch and applies it. If the batch and the graph are 100 times as
+# large, it should take about 100 times the work.
+scales() {
+  measure "var batch = List<Change<Int>>(); $1"
+  [ "$large" -le $((200 * small)) ] || { echo "broken: larger batches cost more" >&2; exit 1; }
+}
+
+# The single calls would take quadratic time on this chain, with or without a cycle at its end.
+chain='for n in size..2 * size { batch.extend([:add_node(n), :add_edge(n, n - 1)]) }'
+scales "$chain; order.apply(batch)"
+closing='batch.push(:add_edge(size - 1, 2 * size - 1))'
+scales "$chain; $closing; (not order.apply(batch)) catch _ { true }"
+
+# They would here too. These inputs are so few, beside the cell's dependents, that the first try at
+# turning them all at once gives up.
+inputs='for n in size..size + size / 100 { batch.extend([:add_node(n), :add_edge(n, 0)]) }'
+scales "$inputs; order.apply(batch)"
+
+again='for _ in 0..size { batch.extend([:remove_node(-1), :add_edge(-1, 0)]) }'
+scales "$hub; $again; order.apply(batch)"
+
+# Here the cell -2 comes before the input -1, which every other node reads. None of these batches
+# has any business with those readers.
+graph='fn popular_input(size: Int) -> TopoOrder<Int, Int> {
+  var order = new<Int>()
+  order.add_node(-2)
+  for n in 0..size { order.add_edge(-1, n) }
+  order
+}
+size = each(1000, 100000); var order = popular_input(size); true'
+
+accepted ':add_edge(-1, -2)'
+refused ':add_edge(-1, -1)' 2
+refused ':remove_node(-1), :add_edge(0, 0)' 2
