@@ -1,29 +1,22 @@
 // A small spreadsheet, in which each cell is a number plus the sum of some other cells. The order
 // says how to recalculate it, and rejects circular formulas.
-import topo_order { TopoOrder }
+import topo_order { Change, TopoOrder }
 
 data Formula { number: Int = 0, inputs: List<Text> = [] }
 
 // An edge goes from each of a formula's inputs to the cell that holds it.
 type Sheet { formulas: Map<Text, Formula> = Map(), order: TopoOrder<Text, Text> }
 
-// Gives a cell a new formula. If that's circular, it fails, and the cell keeps its old one.
+// Gives a cell a new formula. If that's circular, it fails, and the sheet stays as it was.
 fn Sheet.set(edit self, cell: Text, take formula: Formula) {
   old_inputs = @formulas.get(cell)?.inputs else []
-  @set_inputs(cell, formula.inputs) catch cycle {
-    @set_inputs(cell, old_inputs)
-    @forget_unused(formula.inputs + [cell])
-    fail cycle
-  }
+  var changes: List<Change<Text>> = [:add_node(cell)]
+  for input in old_inputs { changes.push(:remove_edge(input, cell)) }
+  for input in formula.inputs { changes.push(:add_edge(input, cell)) }
+  @order.apply(changes)
 
   @forget_unused(old_inputs)
   @formulas[cell] = formula
-}
-
-fn Sheet.set_inputs(edit self, cell: Text, inputs: [Text]) {
-  @order.add_node(cell)
-  for input in @order.predecessors(cell) { @order.remove_edge(input, cell) }
-  for input in inputs { @order.add_edge(input, cell) }
 }
 
 // Removing an edge keeps its ends, so this removes any of these cells that's blank and unread.

@@ -19,6 +19,15 @@ test "a refused formula adds no cells to the sheet" {
   expect sheet.recalculate() == Map.of_pairs([("a", 1)])
 }
 
+test "a refused formula doesn't disturb the order" {
+  var sheet = Sheet { order: topo_order.new<Text>() }
+  sheet.set("a", Formula { number: 1 })
+  sheet.set("b", Formula { number: 2 })
+  sheet.set("c", Formula { inputs: ["a"] })
+  expect sheet.set("a", Formula { inputs: ["b", "c"] }) fails _
+  expect sheet.order.nodes() == ["a", "b", "c"]
+}
+
 // With few cells, generated formulas often meet.
 type Cell = a | b | c | d | e
 type Inputs = List<Cell> where it.size <= 3
