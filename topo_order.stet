@@ -313,6 +313,8 @@ pub fn TopoOrder.remove_node(edit self, node: Node) -> ignorable Bool {
 // Makes all of these changes, in turn, or none of them. Only the end result is judged: if that has
 // a cycle, it fails and changes nothing. It returns false if no change had anything to do.
 pub fn TopoOrder.apply(edit self, changes: [Change<Node>]) -> ignorable Bool fails Cycle<Node> {
+  claim if fails { identical(self, old self) }
+
   var batch = Batch<Node, Id> {}, has_effect = false
   for change in changes {
     if batch.add(self, change) { has_effect = true }

@@ -60,21 +60,42 @@ fn Batch.insert(edit self, order: TopoOrder<Node, Id>, node: Node, end: End) -> 
 
 // Removals come first, so that their slots can be reused, and their edges don't hold anything back.
 fn TopoOrder.commit(edit self, batch: Batch<Node, Id>, movers: [Size]) {
-  draft = batch.draft
-  first_new = @graph.ranks.size
+  claim @table.has_keys_of(old @table)
+
+  @remove_old(batch.draft)
+  slots = @insert_new(batch)
+  edges =
+    batch.draft.new_edges().map(((from, to)) => (@slot_for(slots, from), @slot_for(slots, to)))
+  @graph.add_edges(edges, movers.map(vertex => @slot_for(slots, vertex)))
+}
+
+fn TopoOrder.remove_old(edit self, draft: Draft) {
+  claim @table.has_keys_of(old @table)
+
   for (from, to) in draft.cut { _ = @graph.remove_edge(from, to) }
   for vertex in draft.dropped {
-    if vertex < first_new { @remove_node(@table.node_at(vertex)) }
+    if vertex < @graph.ranks.size { @remove_node(@table.node_at(vertex)) }
   }
+}
 
-  // An old vertex is its own slot.
+// Returns the slot that each new vertex was given, unless it was dropped.
+fn TopoOrder.insert_new(edit self, batch: Batch<Node, Id>) -> Map<Size, Size> {
+  claim @table.has_keys_of(old @table)
+
+  first_new = @graph.ranks.size
   var slots = Map<Size, Size>()
   for at, node in batch.new_nodes {
-    if not draft.dropped.has(first_new + at) {
-      slots[first_new + at] = @insert(node, draft.ends[at])
+    if not batch.draft.dropped.has(first_new + at) {
+      slots[first_new + at] = @insert(node, batch.draft.ends[at])
     }
   }
 
-  edges = draft.new_edges().map(((from, to)) => (slots.get(from) else from, slots.get(to) else to))
-  @graph.add_edges(edges, movers.map(vertex => slots.get(vertex) else vertex))
+  slots
+}
+
+// An old vertex is its own slot.
+fn TopoOrder.slot_for(self, slots: Map<Size, Size>, vertex: Size) -> Size {
+  slot = slots.get(vertex) else vertex
+  if not @table.is_used(slot) { panic("the vertex's node is in the order") }
+  slot
 }

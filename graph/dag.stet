@@ -3,11 +3,11 @@
 
 part dag_lemmas
 
-import ./reorder { reorder }
+import ./reorder { reorder, share_ranks }
 import ./search { search }
 import ./stretch { Stretch, join, stretch_at }
 import ./terms {
-  are_distinct, are_mirrored, grows_from, is_closed, is_link, is_path, lies_between,
+  are_distinct, are_mirrored, grows_from, is_closed, is_link, is_path, is_spanned, lies_between,
   moves_only_between, point_forward, stay_in_range,
 }
 
@@ -169,40 +169,77 @@ fn Dag.move_ahead(edit self, from: Size, to: Size) fails Blocked {
 // Adds edges with no search, given the vertices that have to trade ranks for them, in their new
 // order. That order isn't trusted: this panics if it breaks a rule.
 pub fn Dag.add_edges(edit self, edges: [(Size, Size)], movers: [Size]) {
-  backward = edges.filter(((from, to)) => @ranks[from] > @ranks[to])
-  @rearrange(movers, join(backward.map(((from, to)) => Stretch {
-    low: @ranks[to],
-    high: @ranks[from],
-  })))
+  claim @ranks.size == old @ranks.size
+  claim every a: Size, b: Size {
+    @links(a, b) == ((old self).links(a, b) or edges.has((a, b)))
+  }
 
-  for (from, to) in edges {
+  // Two vertices only change places if each is between the ends of a backward edge.
+  claim every a in 0..@ranks.size {
+    every b in 0..@ranks.size {
+      if (old @ranks)[a] < (old @ranks)[b] and @ranks[a] >= @ranks[b] {
+        is_spanned(old @ranks, edges, (old @ranks)[a])
+          and is_spanned(old @ranks, edges, (old @ranks)[b])
+      }
+    }
+  }
+
+  @rearrange(movers, @stretches_of(edges))
+  spec rearranged = @ranks
+  for at, (from, to) in edges {
+    invariant @ranks == rearranged and @reach == old @reach
+    invariant every a: Size, b: Size {
+      @links(a, b) == ((old self).links(a, b) or edges[..at].has((a, b)))
+    }
+
     if @ranks[from] >= @ranks[to] { bad_order() }
     @predecessors[to].add(from)
     @successors[from].add(to)
   }
 }
 
+// Lists the parts of the order that lie between the ends of backward edges.
+fn Dag.stretches_of(self, edges: [(Size, Size)]) -> List<Stretch> {
+  claim every stretch in result {
+    every rank: Int {
+      if stretch.has(rank) { is_spanned(@ranks, edges, rank) }
+    }
+  }
+
+  var spans = List<Stretch>()
+  for (from, to) in edges {
+    invariant every span in spans {
+      every rank: Int {
+        if span.has(rank) { is_spanned(@ranks, edges, rank) }
+      }
+    }
+
+    if @ranks[from] > @ranks[to] { spans.push(Stretch { low: @ranks[to], high: @ranks[from] }) }
+  }
+
+  join(spans)
+}
+
 // Puts these vertices in this order, using the ranks that they already hold. Each has to stay
 // within one of the stretches.
 fn Dag.rearrange(edit self, movers: [Size], stretches: [Stretch]) {
-  were = movers.map(vertex => @ranks[vertex])
-  var pool = copy were
-  pool.sort_by_int(rank => rank)
-  for at, vertex in movers {
-    if at > 0 and pool[at - 1] == pool[at] { bad_order() }
-    if not (stretch_at(stretches, were[at]) is some(stretch) and stretch.has(pool[at])) {
-      bad_order()
+  claim identical(@successors, old @successors) and @reach == old @reach
+  claim every vertex in 0..@ranks.size {
+    @ranks[vertex] == (old @ranks)[vertex] or any stretch in stretches {
+      stretch.has((old @ranks)[vertex]) and stretch.has(@ranks[vertex])
     }
-
-    @ranks[vertex] = pool[at]
   }
 
-  // A vertex can only have passed neighbors on the side that it moved toward. The search that moved
-  // it looked at those too, while there may be any number on the other side.
+  were = movers.map(vertex => @ranks[vertex])
+  if not share_ranks(edit @ranks, movers) { bad_order() }
   for at, vertex in movers {
-    rank = pool[at]
-    if rank > were[at] and @successors[vertex].any(next => @ranks[next] <= rank) { bad_order() }
-    if rank < were[at] and @predecessors[vertex].any(next => @ranks[next] >= rank) { bad_order() }
+    (was, rank) = (were[at], @ranks[vertex])
+    if not (stretch_at(stretches, was) is some(stretch) and stretch.has(rank)) { bad_order() }
+
+    // A vertex can only have passed neighbors on the side that it moved toward. The search that
+    // moved it looked at those too, while there may be any number on the other side.
+    if rank > was and @successors[vertex].any(next => @ranks[next] <= rank) { bad_order() }
+    if rank < was and @predecessors[vertex].any(next => @ranks[next] >= rank) { bad_order() }
   }
 }
 

@@ -28,6 +28,10 @@ pub fn NodeTable.is_same(self, a: Node, b: Node) -> Bool { @key_of(a) == @key_of
 
 pub fn NodeTable.slot_of(self, node: Node) -> Size? { try @slots.get(@key_of(node)) }
 
+pub fn NodeTable.is_used(self, slot: Size) -> Bool {
+  slot < @nodes.size and @nodes[slot] is not none
+}
+
 pub fn NodeTable.node_at(self, slot: Size) -> read Node {
   claim @slot_of(result) == slot and @holds(result)
 
@@ -86,10 +90,6 @@ pub fn NodeTable.remove(edit self, node: Node) -> Size? {
 
 // The number of slots, used or vacant.
 pub spec fn NodeTable.slot_count(self) -> Int { @nodes.size }
-
-pub spec fn NodeTable.is_used(self, slot: Size) -> Bool {
-  slot < @nodes.size and @nodes[slot] is not none
-}
 
 pub spec fn NodeTable.has_keys_of(self, other: NodeTable<Node, Id>) -> Bool {
   identical(@key_of, other.key_of)

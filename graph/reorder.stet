@@ -44,6 +44,43 @@ pub fn reorder(edit ranks: [Int], take early: List<Size>, take late: List<Size>)
   prove if is_valid { trades_ranks(was, ranks, early, late) }
 }
 
+// Puts one group in the order that it's listed in. If it has a vertex twice, this returns false.
+pub fn share_ranks(edit ranks: [Int], group: [Size]) -> Bool {
+  spec was = old ranks
+
+  claim if result and are_distinct(was) { are_distinct(ranks) }
+  claim every vertex in 0..ranks.size {
+    if group.has(vertex) { was.has(ranks[vertex]) } else { ranks[vertex] == was[vertex] }
+  }
+
+  var pool = group.map(vertex => ranks[vertex])
+  pool.sort_by_int(rank => rank)
+  for at in 0..pool.size {
+    invariant ascends(pool[..at])
+
+    if at > 0 and pool[at - 1] == pool[at] { return false }
+  }
+
+  prove ascends(pool)
+  prove every rank in pool {
+    any vertex in group { vertex < was.size and was[vertex] == rank }
+  }
+
+  for at, vertex in group {
+    invariant every other in 0..ranks.size {
+      if group[..at].has(other) {
+        any k in 0..at { group[k] == other and ranks[other] == pool[k] }
+      } else {
+        ranks[other] == was[other]
+      }
+    }
+
+    ranks[vertex] = pool[at]
+  }
+
+  true
+}
+
 // Joins two ascending lists into one.
 fn merge(left: [Int], right: [Int]) -> List<Int> {
   spec is_valid = ascends(left) and ascends(right) and every rank in left { not right.has(rank) }

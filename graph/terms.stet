@@ -71,6 +71,16 @@ pub spec fn moves_only_between(was: [Int], now: [Int], a: Size, b: Size) -> Bool
   }
 }
 
+// The rank is between the ends of one of these edges, which points backward.
+pub spec fn is_spanned(ranks: [Int], edges: [(Size, Size)], rank: Int) -> Bool {
+  any edge in edges {
+    edge.0 < ranks.size
+      and edge.1 < ranks.size
+      and ranks[edge.1] < ranks[edge.0]
+      and ranks[edge.1] <= rank <= ranks[edge.0]
+  }
+}
+
 pub spec fn are_mirrored(successors: [Set<Size>], predecessors: [Set<Size>]) -> Bool {
   every a: Size, b: Size { is_link(successors, a, b) == is_link(predecessors, b, a) }
 }
