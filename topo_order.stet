@@ -6,7 +6,7 @@ pub module
 // Nothing in this package uses `proved require` or a `must` line. Either would make every program
 // that imports it repeat these proofs for its own key function, and be rejected if that can panic.
 
-part graph/batch, graph/order_lemmas
+part graph/batch, graph/batch_lemmas, graph/order_lemmas
 
 import ./graph/arrange { Circular, arrange }
 import ./graph/dag { Blocked, Dag, End, out_of_ranks }
@@ -313,19 +313,38 @@ pub fn TopoOrder.remove_node(edit self, node: Node) -> ignorable Bool {
 // Makes all of these changes, in turn, or none of them. Only the end result is judged: if that has
 // a cycle, it fails and changes nothing. It returns false if no change had anything to do.
 pub fn TopoOrder.apply(edit self, changes: [Change<Node>]) -> ignorable Bool fails Cycle<Node> {
+  // A refusal changes nothing. Its cycle is one of the end result, in the values that it would
+  // store.
   claim if fails { identical(self, old self) }
-
-  var batch = Batch<Node, Id> {}, has_effect = false
-  for change in changes {
-    if batch.add(self, change) { has_effect = true }
+  claim if fails Cycle { nodes } {
+    nodes.size >= 2
+      and @is_same(nodes[0], nodes[nodes.size - 1])
+      and (every i in 1..nodes.size { @would_have_edge(changes, nodes[i - 1], nodes[i]) })
+      and every node in nodes { @would_hold(changes, node) }
   }
 
+  // Otherwise it leaves the end result. That has no cycle, since every edge points forward.
+  claim if succeeds {
+    every a: Node { @has_node(a) == (old self).would_have_node(changes, a) }
+  }
+
+  claim if succeeds {
+    every a: Node {
+      if (old self).would_hold(changes, a) { @holds(a) }
+    }
+  }
+
+  claim if succeeds {
+    every a: Node, b: Node { @has_edge(a, b) == (old self).would_have_edge(changes, a, b) }
+  }
+
+  batch = Batch.of(self, changes)
   movers = arrange(@graph, batch.draft) catch Circular { source, path } {
-    fail Cycle { nodes: ([source] + path).map(vertex => batch.node_at(self, vertex)) }
+    fail Cycle { nodes: batch.nodes_at(self, [source] + path) }
   }
 
   @commit(batch, movers)
-  has_effect
+  batch.has_effect
 }
 
 // This and nodes_at are inline, so that the proof that they don't panic has their callers' facts.
@@ -426,6 +445,46 @@ pub spec fn TopoOrder.is_path(self, nodes: [Node], start: Node, goal: Node) -> B
 pub spec fn TopoOrder.keeps_order_of(self, earlier: TopoOrder<Node, Id>) -> Bool {
   every a: Node, b: Node {
     if earlier.precedes(a, b) and @has_node(a) and @has_node(b) { @precedes(a, b) }
+  }
+}
+
+// The next terms say what these changes would leave, if they were made in turn, no edge was
+// refused, and nothing moved.
+
+pub spec fn TopoOrder.would_have_node(self, changes: [Change<Node>], node: Node) -> Bool {
+  last = changes.last() else return @has_node(node)
+  had = @would_have_node(changes[..changes.size - 1], node)
+  match last {
+    :add_node(a) => had or @is_same(node, a)
+    :remove_node(a) => had and not @is_same(node, a)
+    :add_edge(a, b) => had or @is_same(node, a) or @is_same(node, b)
+    :remove_edge(_, _) => had
+  }
+}
+
+pub spec fn TopoOrder.would_have_edge(self, changes: [Change<Node>], from: Node, to: Node) -> Bool {
+  last = changes.last() else return @has_edge(from, to)
+  had = @would_have_edge(changes[..changes.size - 1], from, to)
+  match last {
+    :add_node(_) => had
+    :remove_node(a) => had and not @is_same(from, a) and not @is_same(to, a)
+    :add_edge(a, b) => had or (@is_same(from, a) and @is_same(to, b))
+    :remove_edge(a, b) => had and not (@is_same(from, a) and @is_same(to, b))
+  }
+}
+
+// Whether this very value would be stored.
+pub spec fn TopoOrder.would_hold(self, changes: [Change<Node>], node: Node) -> Bool {
+  last = changes.last() else return @holds(node)
+  earlier = changes[..changes.size - 1]
+  if @would_have_node(earlier, node) {
+    return @would_hold(earlier, node) and @would_have_node(changes, node)
+  }
+
+  match last {
+    :add_node(a) => identical(node, a)
+    :add_edge(a, b) => identical(node, if @is_same(node, a) { a } else { b })
+    :remove_node(_) | :remove_edge(_, _) => false
   }
 }
 

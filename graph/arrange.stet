@@ -17,12 +17,19 @@ pub data Circular { source: Size, path: List<Size> }
 // A backward edge that lies on a cycle.
 data Stuck { edge: Edge }
 
+// The vertices of a cycle. Any edge between two of them lies on a cycle too.
+data Tangle { vertices: Set<Size> }
+
 // Two searches come to an edge and its two ends once each, so with this much work for each new
 // edge, a graph that's all new is sorted at the first try.
 const work_per_edge = 6
 
 // Returns the vertices that have to trade ranks, in their new order.
 pub fn arrange(dag: Dag, draft: Draft) -> List<Size> fails Circular {
+  claim if fails Circular { source, path } {
+    draft.is_path(dag, [source] + path, source, source) and path.size > 0
+  }
+
   edges = draft.new_edges()
   backward = edges.filter(((from, to)) => draft.rank(dag, from) >= draft.rank(dag, to))
   if backward.is_empty() { return [] }
@@ -37,6 +44,8 @@ pub fn arrange(dag: Dag, draft: Draft) -> List<Size> fails Circular {
 
 // Makes every edge point forward. No step of this turns a forward edge backward.
 fn turn(edit layout: Layout, backward: [Edge], first_allowance: Int) fails Stuck {
+  claim if fails Stuck { edge } { backward.has(edge) }
+
   var allowance = first_allowance, at: Size = 0
   while at < backward.size and not turn_all(edit layout, backward[at..], allowance) {
     start = layout.work
@@ -63,6 +72,8 @@ fn turn_one(edit layout: Layout, edge: Edge) fails Stuck {
 // Turns the edges with two searches of each stretch, or returns false once that takes more work
 // than it's allowed. The stretches that it has finished stay done.
 fn turn_all(edit layout: Layout, edges: [Edge], allowance: Int) -> Bool fails Stuck {
+  claim if fails Stuck { edge } { edges.has(edge) }
+
   limit = layout.work + allowance
   backward = edges.filter(edge => layout.is_backward(edge))
   stretches = join(backward.map(edge => layout.span(edge)))
@@ -75,9 +86,16 @@ fn turn_all(edit layout: Layout, edges: [Edge], allowance: Int) -> Bool fails St
     // back. What's both has no neighbor in the stretch that stays, so it may go anywhere between
     // them.
     front = layout.in_order(early.keys().filter(vertex => not late.has(vertex)))
-    middle = layout.in_order(early.keys().filter(vertex => late.has(vertex)))
+    both = layout.in_order(early.keys().filter(vertex => late.has(vertex)))
     back = layout.in_order(late.keys().filter(vertex => not early.has(vertex)))
-    layout.rearrange(front + sorted(layout, middle, stretch) + back)
+    middle = sorted(layout, both, stretch) catch Tangle { vertices } {
+      edge = edges.first_where(
+        each => layout.is_backward(each) and vertices.has(each.0) and vertices.has(each.1)
+      )
+      fail Stuck { edge: edge else panic("forward edges alone can't form a cycle") }
+    }
+
+    layout.rearrange(front + middle + back)
   }
 
   true
@@ -85,7 +103,7 @@ fn turn_all(edit layout: Layout, edges: [Edge], allowance: Int) -> Bool fails St
 
 // Lists these vertices so that each comes after those that have an edge to it. It goes depth first,
 // on a stack of its own.
-fn sorted(layout: Layout, vertices: [Size], stretch: Stretch) -> List<Size> fails Stuck {
+fn sorted(layout: Layout, vertices: [Size], stretch: Stretch) -> List<Size> fails Tangle {
   var result = List<Size>(), unlisted = Set.of(vertices), stack = vertices.reversed()
 
   // Each of these is waiting for the next, which has an edge to it.
@@ -99,7 +117,7 @@ fn sorted(layout: Layout, vertices: [Size], stretch: Stretch) -> List<Size> fail
       stack.push(vertex)
       for source in layout.neighbors(vertex, :upstream, stretch) {
         if waiting.position(source) is some(at) {
-          fail Stuck { edge: backward_edge(layout, waiting.keys()[at..] + [source]) }
+          fail Tangle { vertices: Set.of(waiting.keys()[at..]) }
         }
 
         stack.push(source)
@@ -110,17 +128,10 @@ fn sorted(layout: Layout, vertices: [Size], stretch: Stretch) -> List<Size> fail
   result
 }
 
-// Returns a backward edge of a cycle, in which each vertex has an edge to the one before it.
-fn backward_edge(layout: Layout, cycle: [Size]) -> Edge {
-  for at in 1..cycle.size {
-    if layout.is_backward((cycle[at], cycle[at - 1])) { return (cycle[at], cycle[at - 1]) }
-  }
-
-  panic("forward edges alone can't form a cycle")
-}
-
 // Returns a shortest cycle that begins with a backward edge, given that it lies on one.
 fn cycle_from(edit layout: Layout, edge: Edge, backward: [Edge]) -> Circular {
+  claim result.source == edge.0 and layout.draft.is_path(layout.dag, result.path, edge.1, edge.0)
+
   (from, to) = edge
 
   // Other backward edges may give a shorter way that strays from between these ends. But it can't

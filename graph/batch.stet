@@ -9,6 +9,29 @@ type Batch<Node: Owned + Copy, Id: Key + Owned + Copy> {
   // The node of each of the draft's new vertices, and the last of those vertices that each key had.
   new_nodes: List<Node> = [],
   new_vertices: Map<Id, Size> = Map(),
+
+  // Whether any change had something to do, even if a later one undid it.
+  has_effect: Bool = false,
+}
+
+fn Batch.of(order: TopoOrder<Node, Id>, changes: [Change<Node>]) -> Batch<Node, Id> {
+  claim result.stands_for(order, changes)
+
+  var batch = Batch<Node, Id> {}
+  for at, change in changes {
+    invariant batch.stands_for(order, changes[..at])
+
+    has_effect = match change {
+      :add_node(node) => batch.add_node(order, node)
+      :remove_node(node) => batch.remove_node(order, node)
+      :add_edge(from, to) => batch.add_edge(order, from, to)
+      :remove_edge(from, to) => batch.remove_edge(order, from, to)
+    }
+
+    if has_effect { batch.has_effect = true }
+  }
+
+  batch
 }
 
 fn Batch.vertex_of(self, order: TopoOrder<Node, Id>, node: Node) -> Size? {
@@ -17,41 +40,99 @@ fn Batch.vertex_of(self, order: TopoOrder<Node, Id>, node: Node) -> Size? {
 }
 
 fn Batch.node_at(self, order: TopoOrder<Node, Id>, vertex: Size) -> Node {
+  claim if @fits(order) and not @draft.dropped.has(vertex) {
+    @vertex_of(order, result) == vertex and @holds(order, result)
+  }
+
   first_new = order.graph.ranks.size
   if vertex < first_new { order.table.node_at(vertex) } else { @new_nodes[vertex - first_new] }
 }
 
-// Does what the single call would, except that no edge is refused. It returns false if the change
-// has nothing to do.
-fn Batch.add(edit self, order: TopoOrder<Node, Id>, change: Change<Node>) -> Bool {
-  match change {
-    :add_node(node) => {
-      if @vertex_of(order, node) is not none { return false }
-      _ = @insert(order, node, :last)
-      true
-    }
-
-    :remove_node(node) => {
-      @draft.drop_vertex(@vertex_of(order, node) else return false)
-      true
-    }
-
-    :add_edge(from, to) => {
-      source = @vertex_of(order, from)
-        else @insert(order, from, if @vertex_of(order, to) is none { :last } else { :first })
-      target = @vertex_of(order, to) else @insert(order, to, :last)
-      @draft.add_edge(order.graph, source, target)
-    }
-
-    :remove_edge(from, to) => {
-      source = @vertex_of(order, from) else return false
-      target = @vertex_of(order, to) else return false
-      @draft.remove_edge(order.graph, source, target)
+fn Batch.nodes_at(self, order: TopoOrder<Node, Id>, vertices: [Size]) -> List<Node> {
+  claim result.size == vertices.size
+  claim every i, node in result {
+    if @fits(order) and not @draft.dropped.has(vertices[i]) {
+      @vertex_of(order, node) == vertices[i] and @holds(order, node)
     }
   }
+
+  vertices.map(vertex => @node_at(order, vertex))
+}
+
+// These four do what the single calls would, except that no edge is refused.
+
+fn Batch.add_node(edit self, order: TopoOrder<Node, Id>, node: Node) -> Bool {
+  if @vertex_of(order, node) is not none { return false }
+  _ = @insert(order, node, :last)
+  true
+}
+
+fn Batch.remove_node(edit self, order: TopoOrder<Node, Id>, node: Node) -> Bool {
+  claim if (old self).fits(order) { @fits(order) }
+  claim if (old self).fits(order) {
+    every a: Node, b: Node {
+      @has_edge(order, a, b)
+        == ((old self).has_edge(order, a, b)
+          and not order.is_same(a, node)
+          and not order.is_same(b, node))
+    }
+  }
+
+  @draft.drop_vertex(@vertex_of(order, node) else return false)
+  true
+}
+
+fn Batch.add_edge(edit self, order: TopoOrder<Node, Id>, from: Node, to: Node) -> Bool {
+  claim if (old self).fits(order) { @fits(order) }
+  claim if (old self).fits(order) {
+    every a: Node, b: Node {
+      @has_edge(order, a, b)
+        == ((old self).has_edge(order, a, b) or (order.is_same(a, from) and order.is_same(b, to)))
+    }
+  }
+
+  source = @vertex_of(order, from)
+    else @insert(order, from, if @vertex_of(order, to) is none { :last } else { :first })
+  target = @vertex_of(order, to) else @insert(order, to, :last)
+  @draft.add_edge(order.graph, source, target)
+}
+
+fn Batch.remove_edge(edit self, order: TopoOrder<Node, Id>, from: Node, to: Node) -> Bool {
+  claim if (old self).fits(order) { @fits(order) }
+  claim if (old self).fits(order) {
+    every a: Node, b: Node {
+      @has_edge(order, a, b)
+        == ((old self).has_edge(order, a, b)
+          and not (order.is_same(a, from) and order.is_same(b, to)))
+    }
+  }
+
+  source = @vertex_of(order, from) else return false
+  target = @vertex_of(order, to) else return false
+  @draft.remove_edge(order.graph, source, target)
 }
 
 fn Batch.insert(edit self, order: TopoOrder<Node, Id>, node: Node, end: End) -> Size {
+  spec is_valid = (old self).fits(order) and (old self).vertex_of(order, node) is none
+
+  claim if is_valid { @fits(order) }
+  claim if is_valid {
+    every a: Node {
+      @vertex_of(order, a)
+        == if order.is_same(a, node) { some(result) } else { (old self).vertex_of(order, a) }
+    }
+  }
+
+  claim if is_valid {
+    every a: Node {
+      @holds(order, a) == ((old self).holds(order, a) or identical(a, node))
+    }
+  }
+
+  claim if is_valid {
+    every a: Node, b: Node { @has_edge(order, a, b) == (old self).has_edge(order, a, b) }
+  }
+
   vertex = @draft.add_vertex(order.graph, end)
   @new_nodes.push(node)
   @new_vertices[order.table.key(node)] = vertex
@@ -60,37 +141,106 @@ fn Batch.insert(edit self, order: TopoOrder<Node, Id>, node: Node, end: End) -> 
 
 // Removals come first, so that their slots can be reused, and their edges don't hold anything back.
 fn TopoOrder.commit(edit self, batch: Batch<Node, Id>, movers: [Size]) {
+  spec is_valid = batch.fits(old self)
+
   claim @table.has_keys_of(old @table)
+  claim if is_valid {
+    every a: Node {
+      @has_node(a) == batch.has_node(old self, a) and if batch.holds(old self, a) { @holds(a) }
+    }
+  }
+
+  claim if is_valid {
+    every a: Node, b: Node { @has_edge(a, b) == batch.has_edge(old self, a, b) }
+  }
 
   @remove_old(batch.draft)
+  spec emptied = self
   slots = @insert_new(batch)
-  edges =
-    batch.draft.new_edges().map(((from, to)) => (@slot_for(slots, from), @slot_for(slots, to)))
+  prove if is_valid { are_placed(old self, batch, slots, self) } by {
+    new_nodes_are_placed(old self, batch, emptied, slots, self)
+  }
+
+  spec placed = self
+
+  new_edges = batch.draft.new_edges()
+  edges = @in_slots(slots, new_edges)
   @graph.add_edges(edges, movers.map(vertex => @slot_for(slots, vertex)))
+  proof if is_valid {
+    edges_are_committed(old self, batch, slots, placed, new_edges, edges, self)
+  }
 }
 
 fn TopoOrder.remove_old(edit self, draft: Draft) {
-  claim @table.has_keys_of(old @table)
+  claim @is_without(old self, draft)
 
-  for (from, to) in draft.cut { _ = @graph.remove_edge(from, to) }
+  for (from, to) in draft.cut {
+    invariant identical(@table, old @table) and @graph.ranks == old @graph.ranks
+    invariant every a: Size, b: Size {
+      @graph.links(a, b)
+        == ((old @graph).links(a, b) and (_rest.has((a, b)) or not draft.cut.has((a, b))))
+    }
+
+    _ = @graph.remove_edge(from, to)
+  }
+
   for vertex in draft.dropped {
-    if vertex < @graph.ranks.size { @remove_node(@table.node_at(vertex)) }
+    invariant @table.has_keys_of(old @table) and @graph.ranks == old @graph.ranks
+    invariant @table.slot_count() == @graph.ranks.size
+    invariant every slot: Size {
+      @table.is_used(slot)
+        == ((old @table).is_used(slot) and (_rest.has(slot) or not draft.dropped.has(slot)))
+    }
+
+    invariant every a: Node {
+      @table.slot_of(a)
+          == (if (old @table).slot_of(a) is some(slot) and @table.is_used(slot) {
+            some(slot)
+          } else {
+            none
+          })
+        and if (old self).holds(a) and @has_node(a) { @holds(a) }
+    }
+
+    invariant every a: Size, b: Size {
+      @graph.links(a, b)
+        == ((old @graph).links(a, b)
+          and not draft.cut.has((a, b))
+          and @table.is_used(a)
+          and @table.is_used(b))
+    }
+
+    if vertex < @graph.ranks.size {
+      _ = @table.remove(@table.node_at(vertex))
+      @graph.isolate(vertex)
+    }
   }
 }
 
 // Returns the slot that each new vertex was given, unless it was dropped.
 fn TopoOrder.insert_new(edit self, batch: Batch<Node, Id>) -> Map<Size, Size> {
-  claim @table.has_keys_of(old @table)
+  claim @has_inserted(old self, batch, result, batch.new_nodes.size)
 
   first_new = @graph.ranks.size
   var slots = Map<Size, Size>()
   for at, node in batch.new_nodes {
+    invariant @has_inserted(old self, batch, slots, at)
+
     if not batch.draft.dropped.has(first_new + at) {
       slots[first_new + at] = @insert(node, batch.draft.ends[at])
     }
   }
 
   slots
+}
+
+fn TopoOrder.in_slots(self, slots: Map<Size, Size>, edges: [(Size, Size)]) -> List<(Size, Size)> {
+  claim every edge in result { @table.is_used(edge.0) and @table.is_used(edge.1) }
+  claim result.size == edges.size and every i, edge in edges {
+    result[i] == (slot_in(slots, edge.0), slot_in(slots, edge.1))
+  }
+
+  edges.map(((from, to)) => (@slot_for(slots, from), @slot_for(slots, to)))
 }
 
 // An old vertex is its own slot.

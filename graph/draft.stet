@@ -14,7 +14,7 @@ pub type Draft {
 
   // The graph's edges that are removed, and the edges that it doesn't have yet.
   pub readonly cut: Set<Edge> = Set(),
-  added: Set<Edge> = Set(),
+  pub readonly added: Set<Edge> = Set(),
 }
 
 pub fn Draft.new() -> Draft { Draft {} }
@@ -34,6 +34,10 @@ fn is_old(dag: Dag, from: Size, to: Size) -> Bool {
 
 // Lists the edges that the graph would gain.
 pub fn Draft.new_edges(self) -> List<Edge> {
+  claim every from: Size, to: Size {
+    result.has((from, to)) == (@added.has((from, to)) and @keeps(from, to))
+  }
+
   @added.keys().filter(((from, to)) => @keeps(from, to))
 }
 
@@ -60,4 +64,11 @@ pub fn Draft.add_edge(edit self, dag: Dag, from: Size, to: Size) -> Bool {
 // Returns false if there was no such edge. Neither end may have been dropped.
 pub fn Draft.remove_edge(edit self, dag: Dag, from: Size, to: Size) -> Bool {
   if is_old(dag, from, to) { @cut.add((from, to)) } else { @added.swap_remove((from, to)) }
+}
+
+pub spec fn Draft.is_path(self, dag: Dag, path: [Size], start: Size, goal: Size) -> Bool {
+  path.size > 0
+    and path[0] == start
+    and path[path.size - 1] == goal
+    and every i in 1..path.size { @has_edge(dag, path[i - 1], path[i]) }
 }

@@ -6,8 +6,8 @@ import ./draft { Draft, Edge }
 import ./stretch { Stretch }
 
 pub type Layout {
-  dag: read Dag,
-  draft: read Draft,
+  pub readonly dag: read Dag,
+  pub readonly draft: read Draft,
 
   // The draft's new edges, by their sources and by their targets.
   new_successors: Map<Size, List<Size>> = Map(),
@@ -19,6 +19,9 @@ pub type Layout {
   // How many vertices and edges the searches have come to, in all.
   pub readonly work: Int = 0,
 }
+  claim every from, targets in @new_successors {
+    every to in targets { @draft.has_edge(@dag, from, to) }
+  }
 
 pub type Direction = downstream | upstream
 
@@ -55,6 +58,10 @@ fn Layout.new_links(self, vertex: Size, direction: Direction) -> read List<Size>
 
 // Lists a vertex's neighbors that lie within a stretch.
 pub fn Layout.neighbors(self, vertex: Size, direction: Direction, stretch: Stretch) -> List<Size> {
+  claim if direction is :downstream {
+    every next in result { @draft.has_edge(@dag, vertex, next) }
+  }
+
   var found = List<Size>()
   if @old_links(vertex, direction) is some(others) {
     for other in others {
@@ -82,6 +89,10 @@ pub fn Layout.search(
   goal: Size? = none,
   limit: Int = Int.max_value(),
 ) -> Reached {
+  claim if direction is :downstream {
+    every vertex, parent in result { starts.has(vertex) or @draft.has_edge(@dag, parent, vertex) }
+  }
+
   var reached = Map.of(starts, start => (start, start)), at: Size = 0
   while at < reached.size and not (goal is some(wanted) and reached.has(wanted)) {
     vertex = reached.key_at(at)
@@ -101,9 +112,14 @@ pub fn Layout.search(
 
 // Returns a shortest path within a stretch, if there is one.
 pub fn Layout.path(edit self, start: Size, goal: Size, stretch: Stretch) -> List<Size>? {
+  claim if result is some(found) { @draft.is_path(@dag, found, start, goal) }
+
   reached = @search([start], :downstream, stretch, goal)
   var path: List<Size> = [goal], at = goal
   while at != start {
+    invariant path.size > 0 and path[0] == goal and path[path.size - 1] == at
+    invariant every i in 1..path.size { @draft.has_edge(@dag, path[i], path[i - 1]) }
+
     at = try reached.get(at)
     path.push(at)
   }
