@@ -1,6 +1,6 @@
 // This file is only here for its proofs, and the package's users can't import it. Its functions say
 // what a caller would see, so they also check that the package's own claims say enough.
-import ./topo_order { TopoOrder }
+import ./topo_order { Change, TopoOrder }
 
 // Only the id counts for lookup, so different values can be the same node.
 pub data Task { id: Int, title: Text }
@@ -71,4 +71,40 @@ pub fn name_by_another_title(edit plan: Plan, task: Task, title: Text, other: Ta
   prove if plan.holds(task) { plan.lists(tasks, task) }
 
   tasks
+}
+
+// No batch gets two tasks to wait for each other, whatever it did first, and trying loses nothing.
+pub fn deadlock(edit plan: Plan, earlier: [Change<Task>], a: Task, b: Task) {
+  claim fails and identical(plan, old plan)
+
+  var changes = copy earlier
+  changes.push(:add_edge(a, b))
+  prove plan.would_have_edge(changes, a, b)
+  spec one_way = changes
+  changes.push(:add_edge(b, a))
+  prove identical(changes[..changes.size - 1], one_way)
+  prove plan.would_have_edge(changes, a, b) and plan.would_have_edge(changes, b, a)
+  plan.apply(changes)
+}
+
+// A batch that only adds things never loses a task or a link, and one that adds no link is never
+// refused.
+pub fn import_tasks(edit plan: Plan, changes: [Change<Task>], a: Task, b: Task) {
+  spec only_adds = changes.all(change => change is :add_node(_) | :add_edge(_, _))
+
+  claim if only_adds and (old plan).holds(a) { plan.holds(a) }
+  claim if only_adds and (old plan).has_edge(a, b) { plan.has_edge(a, b) }
+  claim if changes.all(change => change is not :add_edge(_, _)) { succeeds }
+
+  prove if only_adds and plan.holds(a) {
+    every count in 0..=changes.size {
+      plan.would_have_node(changes[..count], a) and plan.would_hold(changes[..count], a)
+    }
+  }
+
+  prove if only_adds and plan.has_edge(a, b) {
+    every count in 0..=changes.size { plan.would_have_edge(changes[..count], a, b) }
+  }
+
+  plan.apply(changes)
 }

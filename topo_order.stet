@@ -12,6 +12,7 @@ import ./graph/arrange { Circular, arrange }
 import ./graph/dag { Blocked, Dag, End, out_of_ranks }
 import ./graph/draft { Draft }
 import ./graph/node_table { NodeTable }
+import ./graph/terms { is_spanned }
 
 // Nodes are looked up by a key of type Id. Make an order with new or keyed_by.
 pub type TopoOrder<Node: Owned + Copy, Id: Key + Owned + Copy> {
@@ -313,14 +314,20 @@ pub fn TopoOrder.remove_node(edit self, node: Node) -> ignorable Bool {
 // Makes all of these changes, in turn, or none of them. Only the end result is judged: if that has
 // a cycle, it fails and changes nothing. It returns false if no change had anything to do.
 pub fn TopoOrder.apply(edit self, changes: [Change<Node>]) -> ignorable Bool fails Cycle<Node> {
-  // A refusal changes nothing. Its cycle is one of the end result, in the values that it would
-  // store.
+  // A refusal changes nothing. Its cycle is one of the end result, holds the values that would have
+  // been stored, and begins with an edge that the batch adds.
   claim if fails { identical(self, old self) }
   claim if fails Cycle { nodes } {
     nodes.size >= 2
       and @is_same(nodes[0], nodes[nodes.size - 1])
       and (every i in 1..nodes.size { @would_have_edge(changes, nodes[i - 1], nodes[i]) })
       and every node in nodes { @would_hold(changes, node) }
+  }
+
+  claim if fails Cycle { nodes } {
+    nodes.size >= 2 and any change in changes {
+      change is :add_edge(a, b) and @is_same(a, nodes[0]) and @is_same(b, nodes[1])
+    }
   }
 
   // Otherwise it leaves the end result. That has no cycle, since every edge points forward.
@@ -338,11 +345,36 @@ pub fn TopoOrder.apply(edit self, changes: [Change<Node>]) -> ignorable Bool fai
     every a: Node, b: Node { @has_edge(a, b) == (old self).would_have_edge(changes, a, b) }
   }
 
-  batch = Batch.of(self, changes)
-  movers = arrange(@graph, batch.draft) catch Circular { source, path } {
-    fail Cycle { nodes: batch.nodes_at(self, [source] + path) }
+  claim if succeeds {
+    result == any at in 0..changes.size { (old self).would_take_effect(changes[..at], changes[at]) }
   }
 
+  // Two nodes only change places if each is between the ends of a backward edge.
+  claim if succeeds {
+    every a: Node, b: Node {
+      if (old self).would_precede(changes, a, b) and not @precedes(a, b) {
+        (old self).may_move(changes, a) and (old self).may_move(changes, b)
+      }
+    }
+  }
+
+  batch = Batch.of(self, changes)
+  movers = arrange(@graph, batch.draft) catch Circular { cycle } {
+    nodes = batch.nodes_at(self, cycle)
+    prove batch.draft.has_edge(@graph, cycle[0], cycle[1])
+    prove batch.vertex_of(self, nodes[0]) == cycle[0]
+      and batch.vertex_of(self, nodes[1]) == cycle[1]
+    prove any change in changes { batch.adds(self, change, cycle[0], cycle[1]) }
+    prove every a: Node, b: Node {
+      if batch.has_node(self, a) and batch.vertex_of(self, a) == batch.vertex_of(self, b) {
+        @is_same(a, b)
+      }
+    }
+
+    fail Cycle { nodes }
+  }
+
+  proof moves_are_allowed(self, changes, batch)
   @commit(batch, movers)
   batch.has_effect
 }
@@ -485,6 +517,43 @@ pub spec fn TopoOrder.would_hold(self, changes: [Change<Node>], node: Node) -> B
     :add_node(a) => identical(node, a)
     :add_edge(a, b) => identical(node, if @is_same(node, a) { a } else { b })
     :remove_node(_) | :remove_edge(_, _) => false
+  }
+}
+
+pub spec fn TopoOrder.would_precede(self, changes: [Change<Node>], a: Node, b: Node) -> Bool {
+  last = changes.last() else return @precedes(a, b)
+  earlier = changes[..changes.size - 1]
+  if not @would_have_node(changes, a) or not @would_have_node(changes, b) { return false }
+  (had_a, had_b) = (@would_have_node(earlier, a), @would_have_node(earlier, b))
+  if had_a and had_b { return @would_precede(earlier, a, b) }
+
+  // A new source goes first, or just before a target that's new too. Any other new node goes last.
+  if last is :add_edge(from, to) {
+    if @would_have_node(earlier, to) { return had_b }
+    if not had_a and not had_b { return @is_same(a, from) and not @is_same(b, from) }
+  }
+
+  had_a
+}
+
+// Whether the node would be between the ends of a backward edge, or be one of them.
+pub spec fn TopoOrder.may_move(self, changes: [Change<Node>], node: Node) -> Bool {
+  any change in changes {
+    change is :add_edge(from, to)
+      and @would_have_edge(changes, from, to)
+      and @would_precede(changes, to, from)
+      and not @would_precede(changes, node, to)
+      and not @would_precede(changes, from, node)
+  }
+}
+
+// Whether one more change would have anything to do.
+pub spec fn TopoOrder.would_take_effect(self, changes: [Change<Node>], next: Change<Node>) -> Bool {
+  match next {
+    :add_node(a) => not @would_have_node(changes, a)
+    :remove_node(a) => @would_have_node(changes, a)
+    :add_edge(a, b) => not @would_have_edge(changes, a, b)
+    :remove_edge(a, b) => @would_have_edge(changes, a, b)
   }
 }
 

@@ -12,7 +12,7 @@ import ./layout { Layout }
 import ./stretch { Stretch, join, stretch_at }
 
 // The source of a new edge, and then a shortest path from its target back to it.
-pub data Circular { source: Size, path: List<Size> }
+pub data Circular { cycle: List<Size> }
 
 // A backward edge that lies on a cycle.
 data Stuck { edge: Edge }
@@ -26,8 +26,10 @@ const work_per_edge = 6
 
 // Returns the vertices that have to trade ranks, in their new order.
 pub fn arrange(dag: Dag, draft: Draft) -> List<Size> fails Circular {
-  claim if fails Circular { source, path } {
-    draft.is_path(dag, [source] + path, source, source) and path.size > 0
+  claim if fails Circular { cycle } {
+    cycle.size >= 2
+      and draft.is_path(dag, cycle, cycle[0], cycle[0])
+      and draft.added.has((cycle[0], cycle[1]))
   }
 
   edges = draft.new_edges()
@@ -36,7 +38,7 @@ pub fn arrange(dag: Dag, draft: Draft) -> List<Size> fails Circular {
 
   var layout = Layout.new(dag, draft)
   turn(edit layout, backward, work_per_edge * edges.size) catch Stuck { edge } {
-    fail cycle_from(edit layout, edge, backward)
+    fail Circular { cycle: [edge.0] + way_back(edit layout, edge, backward) }
   }
 
   layout.movers()
@@ -128,9 +130,9 @@ fn sorted(layout: Layout, vertices: [Size], stretch: Stretch) -> List<Size> fail
   result
 }
 
-// Returns a shortest cycle that begins with a backward edge, given that it lies on one.
-fn cycle_from(edit layout: Layout, edge: Edge, backward: [Edge]) -> Circular {
-  claim result.source == edge.0 and layout.draft.is_path(layout.dag, result.path, edge.1, edge.0)
+// Returns a shortest path from a backward edge's target to its source, given that there is one.
+fn way_back(edit layout: Layout, edge: Edge, backward: [Edge]) -> List<Size> {
+  claim layout.draft.is_path(layout.dag, result, edge.1, edge.0)
 
   (from, to) = edge
 
@@ -139,8 +141,7 @@ fn cycle_from(edit layout: Layout, edge: Edge, backward: [Edge]) -> Circular {
   others = backward.filter(other => other.1 != to and layout.is_backward(other))
   stretches = join((others + [edge]).map(each => layout.span(each)))
   stretch = stretch_of(layout, edge, stretches)
-  path = layout.path(to, from, stretch) else panic("a cycle lies within one stretch")
-  Circular { source: from, path }
+  layout.path(to, from, stretch) else panic("a cycle lies within one stretch")
 }
 
 fn stretch_of(layout: Layout, edge: Edge, stretches: [Stretch]) -> Stretch {

@@ -20,13 +20,13 @@ test "turning one edge doesn't undo another" {
 }
 
 test "a cycle begins with a new edge" {
-  expect movers(3, [(0, 1), (1, 2)], [(2, 0)]) fails Circular { source: 2, path: [0, 1, 2] }
-  expect movers(1, [], [(0, 0)]) fails Circular { source: 0, path: [0] }
+  expect movers(3, [(0, 1), (1, 2)], [(2, 0)]) fails Circular { cycle: [2, 0, 1, 2] }
+  expect movers(1, [], [(0, 0)]) fails Circular { cycle: [0, 0] }
 }
 
 test "the shortest way back may leave the refused edge's span" {
   edges: List<Edge> = [(0, 1), (1, 2), (2, 3), (0, 4)]
-  expect movers(5, edges, [(3, 0), (4, 3)]) fails Circular { source: 3, path: [0, 4, 3] }
+  expect movers(5, edges, [(3, 0), (4, 3)]) fails Circular { cycle: [3, 0, 4, 3] }
 }
 
 // Says whether any vertex can be reached from itself, by taking away those with no edge into them.
@@ -56,7 +56,7 @@ test "the two ways can take over from each other at any point" {
     var layout = Layout.new(dag, draft)
     turn(edit layout, backward, allowance) catch Stuck { edge } {
       expect backward.has(edge) and has_cycle(edges + more)
-      expect cycle_from(edit layout, edge, backward).path.last() == edge.0
+      expect way_back(edit layout, edge, backward).last() == edge.0
       continue
     }
 

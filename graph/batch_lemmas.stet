@@ -18,6 +18,19 @@ spec fn Batch.holds(self, order: TopoOrder<Node, Id>, node: Node) -> Bool {
   if at < 0 { order.holds(node) } else { at < @new_nodes.size and identical(@new_nodes[at], node) }
 }
 
+spec fn Batch.precedes(self, order: TopoOrder<Node, Id>, a: Node, b: Node) -> Bool {
+  @vertex_of(order, a) is some(i)
+    and @vertex_of(order, b) is some(j)
+    and @draft.precedes(order.graph, i, j)
+}
+
+// The node is between the ends of a backward edge.
+spec fn Batch.may_move(self, order: TopoOrder<Node, Id>, node: Node) -> Bool {
+  @vertex_of(order, node) is some(vertex) and any edge in @draft.added {
+    @draft.keeps(edge.0, edge.1) and @draft.spans(order.graph, edge, vertex)
+  }
+}
+
 // The vertex was in the order, or the batch added it. It may have been dropped since.
 spec fn Batch.knows(self, order: TopoOrder<Node, Id>, vertex: Size) -> Bool {
   order.table.is_used(vertex) or 0 <= vertex - order.graph.ranks.size < @new_nodes.size
@@ -45,14 +58,53 @@ spec fn Batch.fits(self, order: TopoOrder<Node, Id>) -> Bool {
     }
 }
 
-// The batch has just what these changes would leave.
-spec fn Batch.stands_for(self, order: TopoOrder<Node, Id>, changes: [Change<Node>]) -> Bool {
+// The batch has just what its changes would leave.
+spec fn Batch.is_faithful(self, order: TopoOrder<Node, Id>) -> Bool {
   @fits(order)
-    and (every a: Node { @has_node(order, a) == order.would_have_node(changes, a) })
-    and (every a: Node { @holds(order, a) == order.would_hold(changes, a) })
-    and every a: Node, b: Node {
-      @has_edge(order, a, b) == order.would_have_edge(changes, a, b)
+    and @has_its_nodes(order)
+    and @has_its_values(order)
+    and @has_its_edges(order)
+    and @has_its_order(order)
+    and @was_asked(order)
+}
+
+spec fn Batch.has_its_nodes(self, order: TopoOrder<Node, Id>) -> Bool {
+  every a: Node { @has_node(order, a) == order.would_have_node(@changes, a) }
+}
+
+spec fn Batch.has_its_values(self, order: TopoOrder<Node, Id>) -> Bool {
+  every a: Node { @holds(order, a) == order.would_hold(@changes, a) }
+}
+
+spec fn Batch.has_its_edges(self, order: TopoOrder<Node, Id>) -> Bool {
+  every a: Node, b: Node {
+    @has_edge(order, a, b) == order.would_have_edge(@changes, a, b)
+  }
+}
+
+spec fn Batch.has_its_order(self, order: TopoOrder<Node, Id>) -> Bool {
+  every a: Node, b: Node {
+    @precedes(order, a, b) == order.would_precede(@changes, a, b)
+  }
+}
+
+// One of the changes added each of the draft's new edges.
+spec fn Batch.was_asked(self, order: TopoOrder<Node, Id>) -> Bool {
+  every i: Size, j: Size {
+    if @draft.added.has((i, j)) and @draft.keeps(i, j) {
+      any change in @changes { @adds(order, change, i, j) }
     }
+  }
+}
+
+spec fn Batch.adds(
+  self,
+  order: TopoOrder<Node, Id>,
+  change: Change<Node>,
+  i: Size,
+  j: Size,
+) -> Bool {
+  change is :add_edge(from, to) and @vertex_of(order, from) == i and @vertex_of(order, to) == j
 }
 
 // This is an earlier order, less what the draft removes.
@@ -111,6 +163,36 @@ spec fn TopoOrder.has_inserted(
         true
       }
     }
+}
+
+// Each node that was inserted went to its end of the order, and no other moved.
+spec fn TopoOrder.has_ranked(
+  self,
+  was: TopoOrder<Node, Id>,
+  batch: Batch<Node, Id>,
+  slots: Map<Size, Size>,
+) -> Bool {
+  (every slot: Size {
+    if was.table.is_used(slot) { @graph.ranks.get(slot) == was.graph.ranks.get(slot) }
+  })
+    and every vertex, slot in slots {
+      batch.draft.ends.get(vertex - was.graph.ranks.size) is some(end) and every other: Size {
+        if was.table.is_used(other) or (slots.has(other) and other < vertex) {
+          is_earlier(self, slot, slot_in(slots, other)) == (end is :first)
+            and is_earlier(self, slot_in(slots, other), slot) == (end is :last)
+        }
+      }
+    }
+}
+
+spec fn is_earlier<Node: Owned + Copy, Id: Key + Owned + Copy>(
+  order: TopoOrder<Node, Id>,
+  a: Size,
+  b: Size,
+) -> Bool {
+  a < order.graph.ranks.size
+    and b < order.graph.ranks.size
+    and order.graph.ranks[a] < order.graph.ranks[b]
 }
 
 spec fn slot_in(slots: Map<Size, Size>, vertex: Size) -> Size { slots.get(vertex) else vertex }
@@ -216,5 +298,93 @@ proof fn edges_are_committed<Node: Owned + Copy, Id: Key + Owned + Copy>(
 
   prove every a: Node {
     if batch.vertex_of(was, a) is some(i) { batch.has_vertex(was, i) }
+  }
+}
+
+// The slots are in the order that the draft has for their vertices.
+spec fn are_ranked<Node: Owned + Copy, Id: Key + Owned + Copy>(
+  was: TopoOrder<Node, Id>,
+  batch: Batch<Node, Id>,
+  slots: Map<Size, Size>,
+  now: TopoOrder<Node, Id>,
+) -> Bool {
+  every a: Size, b: Size {
+    if batch.has_vertex(was, a) and batch.has_vertex(was, b) {
+      is_earlier(now, slot_in(slots, a), slot_in(slots, b)) == batch.draft.precedes(was.graph, a, b)
+    }
+  }
+}
+
+proof fn new_nodes_are_ranked<Node: Owned + Copy, Id: Key + Owned + Copy>(
+  was: TopoOrder<Node, Id>,
+  batch: Batch<Node, Id>,
+  emptied: TopoOrder<Node, Id>,
+  slots: Map<Size, Size>,
+  now: TopoOrder<Node, Id>,
+) {
+  require batch.fits(was), emptied.is_without(was, batch.draft)
+  require now.has_inserted(emptied, batch, slots, batch.new_nodes.size),
+    now.has_ranked(emptied, batch, slots)
+  claim are_ranked(was, batch, slots, now)
+}
+
+// What lies between the ends of a backward edge in the graph did so in the draft.
+proof fn spans_agree<Node: Owned + Copy, Id: Key + Owned + Copy>(
+  was: TopoOrder<Node, Id>,
+  batch: Batch<Node, Id>,
+  slots: Map<Size, Size>,
+  placed: TopoOrder<Node, Id>,
+  new_edges: [(Size, Size)],
+  edges: [(Size, Size)],
+) {
+  require batch.fits(was),
+    are_placed(was, batch, slots, placed),
+    are_ranked(was, batch, slots, placed)
+  require every i: Size, j: Size {
+    new_edges.has((i, j)) == (batch.draft.added.has((i, j)) and batch.draft.keeps(i, j))
+  }
+
+  require edges.size == new_edges.size
+  require every i, edge in new_edges {
+    edges[i] == (slot_in(slots, edge.0), slot_in(slots, edge.1))
+  }
+
+  claim every node: Node {
+    if placed.table.slot_of(node) is some(slot)
+        and slot < placed.graph.ranks.size
+        and is_spanned(placed.graph.ranks, edges, placed.graph.ranks[slot]) {
+      batch.may_move(was, node)
+    }
+  }
+
+  prove every edge in new_edges {
+    batch.has_vertex(was, edge.0) and batch.has_vertex(was, edge.1)
+  }
+
+  prove every a: Node {
+    if batch.vertex_of(was, a) is some(i) { batch.has_vertex(was, i) }
+  }
+}
+
+// The change that added a backward edge names the two nodes that the order's term asks for.
+proof fn moves_are_allowed<Node: Owned + Copy, Id: Key + Owned + Copy>(
+  order: TopoOrder<Node, Id>,
+  changes: [Change<Node>],
+  batch: Batch<Node, Id>,
+) {
+  require batch.is_faithful(order), identical(batch.changes, changes)
+  claim every node: Node {
+    if batch.may_move(order, node) { order.may_move(changes, node) }
+  }
+
+  prove every change in changes {
+    every node: Node {
+      if change is :add_edge(from, to) {
+        batch.has_edge(order, from, to) == order.would_have_edge(changes, from, to)
+          and batch.precedes(order, to, from) == order.would_precede(changes, to, from)
+          and batch.precedes(order, node, to) == order.would_precede(changes, node, to)
+          and batch.precedes(order, from, node) == order.would_precede(changes, from, node)
+      }
+    }
   }
 }

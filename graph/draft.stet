@@ -58,6 +58,20 @@ pub fn Draft.drop_vertex(edit self, vertex: Size) { @dropped.add(vertex) }
 
 // Returns false if the edge was already there. Neither end may have been dropped.
 pub fn Draft.add_edge(edit self, dag: Dag, from: Size, to: Size) -> Bool {
+  claim @ends == old @ends and identical(@dropped, old @dropped)
+  claim every a: Size, b: Size {
+    is_it = a == from and b == to
+    @cut.has((a, b)) == ((old @cut).has((a, b)) and not (is_it and dag.links(a, b)))
+      and @added.has((a, b)) == ((old @added).has((a, b)) or (is_it and not dag.links(a, b)))
+  }
+
+  claim result
+    == if dag.links(from, to) {
+      (old @cut).has((from, to))
+    } else {
+      not (old @added).has((from, to))
+    }
+
   if is_old(dag, from, to) { @cut.swap_remove((from, to)) } else { @added.add((from, to)) }
 }
 
@@ -71,4 +85,18 @@ pub spec fn Draft.is_path(self, dag: Dag, path: [Size], start: Size, goal: Size)
     and path[0] == start
     and path[path.size - 1] == goal
     and every i in 1..path.size { @has_edge(dag, path[i - 1], path[i]) }
+}
+
+// Whether a would come before b if nothing moved. The newer of two vertices joined one end.
+pub spec fn Draft.precedes(self, dag: Dag, a: Size, b: Size) -> Bool {
+  if a < dag.ranks.size and b < dag.ranks.size { return dag.ranks[a] < dag.ranks[b] }
+  end = @ends.get(max(a, b) - dag.ranks.size) else return false
+  if end is :first { a > b } else { a < b }
+}
+
+// The edge points backward, and the vertex is one of its ends or lies between them.
+pub spec fn Draft.spans(self, dag: Dag, edge: Edge, vertex: Size) -> Bool {
+  @precedes(dag, edge.1, edge.0)
+    and not @precedes(dag, vertex, edge.1)
+    and not @precedes(dag, edge.0, vertex)
 }
