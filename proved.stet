@@ -108,3 +108,13 @@ pub fn import_tasks(edit plan: Plan, changes: [Change<Task>], a: Task, b: Task) 
 
   plan.apply(changes)
 }
+
+// A removed input is no longer listed. This also has these four calls proved for Text nodes.
+pub fn drop_input(edit sheet: TopoOrder<Text, Text>, input: Text, cell: Text) -> List<Text> {
+  claim if succeeds { not sheet.lists(result, input) }
+
+  sheet.add_node(cell)
+  sheet.add_edge(input, cell)
+  sheet.remove_edge(input, cell)
+  sheet.predecessors(cell)
+}
