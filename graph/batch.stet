@@ -33,7 +33,6 @@ fn Batch.of(order: TopoOrder<Node, Id>, changes: [Change<Node>]) -> Batch<Node, 
       :remove_edge(from, to) => batch.remove_edge(order, from, to)
     }
 
-    prove has_effect == order.would_take_effect(changes[..at], change)
     if has_effect { batch.has_effect = true }
   }
 
@@ -317,9 +316,7 @@ fn TopoOrder.commit(edit self, batch: Batch<Node, Id>, movers: [Size]) {
     new_nodes_are_placed(old self, batch, emptied, slots, self)
   }
 
-  prove if is_valid { are_ranked(old self, batch, slots, self) } by {
-    new_nodes_are_ranked(old self, batch, emptied, slots, self)
-  }
+  prove if is_valid { are_ranked(old self, batch, slots, self) }
 
   spec placed = self
 

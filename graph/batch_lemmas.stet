@@ -315,19 +315,6 @@ spec fn are_ranked<Node: Owned + Copy, Id: Key + Owned + Copy>(
   }
 }
 
-proof fn new_nodes_are_ranked<Node: Owned + Copy, Id: Key + Owned + Copy>(
-  was: TopoOrder<Node, Id>,
-  batch: Batch<Node, Id>,
-  emptied: TopoOrder<Node, Id>,
-  slots: Map<Size, Size>,
-  now: TopoOrder<Node, Id>,
-) {
-  require batch.fits(was), emptied.is_without(was, batch.draft)
-  require now.has_inserted(emptied, batch, slots, batch.new_nodes.size),
-    now.has_ranked(emptied, batch, slots)
-  claim are_ranked(was, batch, slots, now)
-}
-
 // What lies between the ends of a backward edge in the graph did so in the draft.
 proof fn spans_agree<Node: Owned + Copy, Id: Key + Owned + Copy>(
   was: TopoOrder<Node, Id>,

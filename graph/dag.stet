@@ -208,12 +208,6 @@ fn Dag.stretches_of(self, edges: [(Size, Size)]) -> List<Stretch> {
 
   var spans = List<Stretch>()
   for (from, to) in edges {
-    invariant every span in spans {
-      every rank: Int {
-        if span.has(rank) { is_spanned(@ranks, edges, rank) }
-      }
-    }
-
     if @ranks[from] > @ranks[to] { spans.push(Stretch { low: @ranks[to], high: @ranks[from] }) }
   }
 

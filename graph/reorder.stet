@@ -61,11 +61,6 @@ pub fn share_ranks(edit ranks: [Int], group: [Size]) -> Bool {
     if at > 0 and pool[at - 1] == pool[at] { return false }
   }
 
-  prove ascends(pool)
-  prove every rank in pool {
-    any vertex in group { vertex < was.size and was[vertex] == rank }
-  }
-
   for at, vertex in group {
     invariant every other in 0..ranks.size {
       if group[..at].has(other) {

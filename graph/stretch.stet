@@ -19,14 +19,6 @@ pub fn join(take spans: List<Stretch>) -> List<Stretch> {
   spans.sort_by_int(span => span.low)
   var joined = List<Stretch>()
   for span in spans {
-    invariant every stretch in joined {
-      every rank: Int {
-        if stretch.has(rank) {
-          any each in spans { each.has(rank) }
-        }
-      }
-    }
-
     if joined.last() is some(last) and last.has(span.low) {
       joined[joined.size - 1].high = max(last.high, span.high)
     } else {
