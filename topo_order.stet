@@ -349,6 +349,9 @@ pub fn TopoOrder.apply(edit self, changes: [Change<Node>]) -> ignorable Bool fai
     result == any at in 0..changes.size { (old self).would_take_effect(changes[..at], changes[at]) }
   }
 
+  // No change uses up more ranks than its single call could.
+  claim @nodes_added() <= (old self).nodes_added() + 2 * changes.size
+
   // Two nodes only change places if each is between the ends of a backward edge.
   claim if succeeds {
     every a: Node, b: Node {

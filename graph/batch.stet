@@ -17,12 +17,14 @@ type Batch<Node: Owned + Copy, Id: Key + Owned + Copy> {
 
 fn Batch.of(order: TopoOrder<Node, Id>, changes: [Change<Node>]) -> Batch<Node, Id> {
   claim result.is_faithful(order) and identical(result.changes, changes)
+  claim result.new_nodes.size <= 2 * changes.size
   claim result.has_effect
     == any at in 0..changes.size { order.would_take_effect(changes[..at], changes[at]) }
 
   var batch = Batch<Node, Id> {}
   for at, change in changes {
     invariant batch.is_faithful(order) and identical(batch.changes, changes[..at])
+    invariant batch.new_nodes.size <= 2 * at
     invariant batch.has_effect
       == any i in 0..at { order.would_take_effect(changes[..i], changes[i]) }
 
@@ -291,6 +293,7 @@ fn TopoOrder.commit(edit self, batch: Batch<Node, Id>, movers: [Size]) {
   spec is_valid = batch.fits(old self)
 
   claim @table.has_keys_of(old @table)
+  claim @nodes_added() <= (old self).nodes_added() + batch.new_nodes.size
   claim if is_valid {
     every a: Node {
       @has_node(a) == batch.has_node(old self, a) and if batch.holds(old self, a) { @holds(a) }
@@ -333,7 +336,7 @@ fn TopoOrder.commit(edit self, batch: Batch<Node, Id>, movers: [Size]) {
 }
 
 fn TopoOrder.remove_old(edit self, draft: Draft) {
-  claim @is_without(old self, draft)
+  claim @is_without(old self, draft) and @nodes_added() == (old self).nodes_added()
 
   for (from, to) in draft.cut {
     invariant identical(@table, old @table) and @graph.ranks == old @graph.ranks
@@ -382,12 +385,14 @@ fn TopoOrder.remove_old(edit self, draft: Draft) {
 fn TopoOrder.insert_new(edit self, batch: Batch<Node, Id>) -> Map<Size, Size> {
   claim @has_inserted(old self, batch, result, batch.new_nodes.size)
   claim @has_ranked(old self, batch, result)
+  claim @nodes_added() <= (old self).nodes_added() + batch.new_nodes.size
 
   first_new = @graph.ranks.size
   var slots = Map<Size, Size>()
   for at, node in batch.new_nodes {
     invariant @has_inserted(old self, batch, slots, at)
     invariant @has_ranked(old self, batch, slots)
+    invariant @nodes_added() <= (old self).nodes_added() + at
 
     if not batch.draft.dropped.has(first_new + at) {
       slots[first_new + at] = @insert(node, batch.draft.ends[at])
