@@ -314,6 +314,8 @@ pub fn TopoOrder.remove_node(edit self, node: Node) -> ignorable Bool {
 // Makes all of these changes, in turn, or none of them. Only the end result is judged: if that has
 // a cycle, it fails and changes nothing. It returns false if no change had anything to do.
 pub fn TopoOrder.apply(edit self, changes: [Change<Node>]) -> ignorable Bool fails Cycle<Node> {
+  claim terminates
+
   // A refusal changes nothing. Its cycle is one of the end result, holds the values that would have
   // been stored, and begins with an edge that the batch adds.
   claim if fails { identical(self, old self) }

@@ -48,15 +48,18 @@ pub fn arrange(dag: Dag, draft: Draft) -> List<Size> fails Circular {
 fn turn(edit layout: Layout, backward: [Edge], first_allowance: Int) fails Stuck {
   claim if fails Stuck { edge } { backward.has(edge) }
 
-  var allowance = first_allowance, at: Size = 0
-  while at < backward.size and not turn_all(edit layout, backward[at..], allowance) {
-    start = layout.work
-    while at < backward.size and layout.work - start <= allowance {
-      turn_one(edit layout, backward[at])
-      at += 1
+  // This is the work of turning edges one at a time. It about doubles from one try to the next.
+  var spent = 0, next_try = 0
+  for at, edge in backward {
+    if spent >= next_try {
+      allowance = first_allowance + spent
+      if turn_all(edit layout, backward[at..], allowance) { return }
+      next_try = spent + allowance
     }
 
-    allowance += layout.work - start
+    before = layout.work
+    turn_one(edit layout, edge)
+    spent += layout.work - before
   }
 }
 
@@ -106,15 +109,16 @@ fn turn_all(edit layout: Layout, edges: [Edge], allowance: Int) -> Bool fails St
 // Lists these vertices so that each comes after those that have an edge to it. It goes depth first,
 // on a stack of its own.
 fn sorted(layout: Layout, vertices: [Size], stretch: Stretch) -> List<Size> fails Tangle {
-  var result = List<Size>(), unlisted = Set.of(vertices), stack = vertices.reversed()
+  var result = List<Size>(), unseen = Set.of(vertices), stack = vertices.reversed()
 
   // Each of these is waiting for the next, which has an edge to it.
   var waiting = Set<Size>()
   while stack.pop() is some(vertex) {
+    decreases (unseen.size, stack.size)
+
     if waiting.swap_remove(vertex) {
-      unlisted.swap_remove(vertex)
       result.push(vertex)
-    } else if unlisted.has(vertex) {
+    } else if unseen.swap_remove(vertex) {
       waiting.add(vertex)
       stack.push(vertex)
       for source in layout.neighbors(vertex, :upstream, stretch) {

@@ -116,16 +116,18 @@ pub fn Layout.path(edit self, start: Size, goal: Size, stretch: Stretch) -> List
 
   reached = @search([start], :downstream, stretch, goal)
   var path: List<Size> = [goal], at = goal
-  while at != start {
+
+  // The path has no vertex twice, so it gets back to the start before this range runs out.
+  for _ in 0..reached.size {
     invariant path.size > 0 and path[0] == goal and path[path.size - 1] == at
     invariant every i in 1..path.size { @draft.has_edge(@dag, path[i], path[i - 1]) }
 
+    if at == start { return path.reversed() }
     at = try reached.get(at)
     path.push(at)
   }
 
-  path.reverse()
-  path
+  none
 }
 
 pub fn Layout.in_order(self, take vertices: List<Size>) -> List<Size> {
