@@ -44,6 +44,55 @@ fn main() {
 
 demo/main.stet is a small spreadsheet to start from.
 
+## Loading a saved graph
+`apply` makes a batch of changes in one call. It's the fast way to load, since the nodes and edges
+may be listed in any order.
+
+```stet
+import me/topo_order { Change }
+
+fn main() {
+  tasks = ["frost", "bake", "mix", "shop"]
+  links = [("bake", "frost"), ("shop", "mix"), ("mix", "bake")]
+
+  var changes = List<Change<Text>>()
+  for task in tasks { changes.push(:add_node(task)) }
+  for (from, to) in links { changes.push(:add_edge(from, to)) }
+
+  var plan = topo_order.new<Text>()
+  plan.apply(changes)
+  Console.print(plan.nodes().join(", "))  // shop, mix, bake, frost
+}
+```
+
+## Replacing a formula
+A batch is all or nothing, so a refused formula leaves nothing to undo.
+
+```stet
+import me/topo_order { Change, TopoOrder }
+
+fn set_inputs(edit sheet: TopoOrder<Text, Text>, cell: Text, inputs: [Text]) {
+  var changes: List<Change<Text>> = [:add_node(cell)]
+  if sheet.has_node(cell) {
+    for input in sheet.predecessors(cell) { changes.push(:remove_edge(input, cell)) }
+  }
+
+  for input in inputs { changes.push(:add_edge(input, cell)) }
+  sheet.apply(changes)
+}
+
+fn main() {
+  var sheet = topo_order.new<Text>()
+  set_inputs(edit sheet, "net", ["price"])
+  set_inputs(edit sheet, "total", ["net"])
+  set_inputs(edit sheet, "net", ["tax", "total"]) catch e {
+    Console.print("{e}")  // the edge would close a cycle: total -> net -> total
+  }
+
+  Console.print(sheet.nodes().join(", "))  // price, net, total
+}
+```
+
 ## Calls
 | Call | What it does |
 |-|-|
@@ -51,19 +100,28 @@ demo/main.stet is a small spreadsheet to start from.
 | `add_edge(from, to)` | Adds an edge, and either end that's new. It fails with a shortest `Cycle` if it would close one. |
 | `remove_edge(from, to)` | Removes an edge, and keeps its ends. |
 | `remove_node(node)` | Removes a node and its edges. |
+| `apply(changes)` | Makes a list of those four changes, or none of them. It fails with a `Cycle` if the end result would have one. |
 | `nodes()` | Lists every node, in order. |
 | `comes_before(a, b)` | Says whether a is earlier in the current order. That needn't mean that b depends on a. |
 | `successors(node)`, `predecessors(node)` | List the node's direct neighbors, in order. |
 | `has_node(node)`, `has_edge(from, to)`, `size()` | Say what's there. `size` counts the nodes. |
 
-The four calls that edit return false if there was nothing to do, as with a duplicate edge or an
-unknown node to remove. `comes_before`, `successors` and `predecessors` fail with `UnknownNode` for
-a node that isn't there.
+The four single edits return false if there was nothing to do, as with a duplicate edge or an
+unknown node to remove. `apply` returns false if none of its changes had anything to do.
+`comes_before`, `successors` and `predecessors` fail with `UnknownNode` for a node that isn't there.
 
 Any value with a node's key names that node, but lists and cycles hold the value that added it.
 
 A cycle's `nodes` begin with the refused edge and end where they began, as in `[c, a, b, c]`. An edge
 from a to itself gives `[a, a]`.
+
+A `Change` is `:add_node(node)`, `:remove_node(node)`, `:add_edge(from, to)` or
+`:remove_edge(from, to)`. A batch leaves the nodes, edges and values that the single calls would, if
+they were made in turn and no edge was refused. So it may close a cycle and break it again. Its
+`Cycle` begins with an edge that it adds, and goes back by a shortest way in the end result.
+
+New nodes go where the single calls put them. If that leaves edges pointing backward, only nodes
+between the ends of those edges move.
 
 ## Costs
 The lists are sorted when you ask for them, and `remove_node` visits the node's edges. A backward
@@ -71,30 +129,46 @@ edge searches the nodes between its ends that are tied to them, looks at their e
 those nodes, which at worst is the whole graph. Everything else is a few hash lookups, on
 average. The memory of removed nodes and edges is reused.
 
-Many backward edges can take quadratic time. So add nodes in about the right order, or leave it to
-`add_edge`, which puts a new end where it needs no search. Putting 40,000 nodes one by one at the
-front of a chain took 8 ms with `add_edge` alone, and 38 s if `add_node` was called for each first.
+Many backward edges can take quadratic time if they're added one by one. Putting 40,000 nodes at the
+front of a chain took 38 s, with `add_node` and then `add_edge` for each. So use a batch, which at
+worst costs about as much as sorting its changes, the nodes that are tied to its backward edges and
+lie between their ends, and those nodes' edges. Changing a formula by a batch costs a few times what
+the single calls do, however large the graph.
 
 In a graph of a million Int nodes, we measured about 0.15 µs to add a forward edge with its new
-node, 20 ms to list the order, and 65 ms for an edge that moves every node. test/large.stet has
-these jobs.
+node, 20 ms to list the order, and 65 ms for an edge that moves every node. A batch took about 1 µs
+to refuse a short cycle, and three times as long as the single call to move every node. Loading
+100,000 nodes and 300,000 edges in no order took 0.35 s. test/large.stet has these jobs.
 
 ## What's proved
 - Every edge points forward. `nodes` lists each node once, in the order that `comes_before` reports,
   and `successors` and `predecessors` list exactly a node's neighbors.
 - An edge is refused exactly when it would close a cycle. The refusal changes nothing, and its cycle
   is the proposed edge followed by existing ones.
-- Each edit adds or removes just the nodes and edges that the table above says, and a new node goes
+- Each single edit adds or removes just the nodes and edges that the table above says, and a new node goes
   where NOTES.md says.
-- The value that added a node is never replaced, and is the one that lists and cycles hold.
-  `UnknownNode` holds the value that you passed.
-- Only a backward edge changes the order of the nodes that are there, and a node that isn't between
-  its ends keeps its place relative to every other.
+- The value that added a node stays until the node is removed, and is the one that lists and cycles
+  hold. `UnknownNode` holds the value that you passed.
+- Of the single edits, only a backward edge changes the order of the nodes that are there, and a node
+  that isn't between its ends keeps its place relative to every other.
 - `add_edge` only searches for a backward edge or one from a node to itself, and at most twice.
   Whether or not a search finds a cycle, it only visits nodes from one end to the other, and none of
   them twice. `add_edge` never loops forever.
-- No call panics until about 2^63 nodes have been added to one order, counting removed ones. Then
-  `add_node` and `add_edge` may.
+- No call other than `apply` panics until about 2^63 nodes have been added to one order, counting
+  removed ones, and two for each change in a batch. Then `add_node` and `add_edge` may.
+
+These are proved of every batch that doesn't panic. That none does is only tested.
+- A refusal changes nothing. Its cycle is one of the end result, begins with an edge that the batch
+  adds, and holds the values that would have been stored. So a batch is only refused for a cycle.
+- An accepted batch leaves just the nodes, edges and values that were asked for, and returns whether
+  any change had something to do.
+- It never loops forever.
+
+These are checked on every call of `apply`, which panics if the order that it found breaks one. It's
+proved that no such order gets past the check.
+- Every edge points forward, so a batch whose end result has a cycle is never accepted.
+- New nodes go where the single calls put them, and a node that isn't between the ends of a backward
+  edge keeps its place relative to every other.
 
 ## Where the proofs stop
 - They're checked for the node types and key functions that this project uses: every call for Int,
@@ -106,14 +180,21 @@ these jobs.
 - A visit is a call of `visit` in graph/search.stet, which gets a node's edges. Any other work, such
   as the reordering that follows a search, or any other call's, is only limited by a test.
 
-`stet add` reports that the package has 3 calls of `panic` and 23 unproved guards, because it
-doesn't use the claims. One of those panics is for 2^63 nodes. The other two and the guards are still
-checked at run time, and within the bounds above they're proved never to fail. Code that's under
-`must not panic` can't call `add_node`, `add_edge` or `nodes`, and may be refused other calls.
+`stet add` reports that the package has 8 calls of `panic` and 41 unproved guards, because it
+doesn't use the claims. One of those panics is for 2^63 nodes. The others and the guards are still
+checked at run time. Within the bounds above, they're proved never to fail in any call but `apply`.
+
+Code that's under `must not panic` can't use this package. It can't call `add_node`, `add_edge`,
+`apply` or `nodes`, and may be refused other calls.
 
 ## What's only tested
 - A refusal's cycle is a shortest one, and a backward edge moves only nodes that a path ties to one
   of its ends. tests/model.tests checks these, and each call's answer, against a plain edge list.
+- A batch doesn't panic, so one whose end result has a cycle is refused, and any other is accepted.
+  Its cycle goes back by a shortest way, and a batch of one change gives the same answer and order as
+  the single call. tests/batch_model.tests checks these against plain lists.
+- A batch searches only between the ends of backward edges (graph/layout.tests, test/work.sh).
+- A batch doesn't take quadratic time. test/work.sh counts the work of sample batches at two sizes.
 - Apart from `nodes`, a whole call does about the same work in a larger graph, on average, given the
   same nodes and edges around it. test/work.sh counts the work of sample calls at two sizes.
 - Memory depends on how large the graph gets, and not on how long it's edited (test/memory.sh).

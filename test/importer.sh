@@ -17,7 +17,7 @@ cd "$work/app"
 stet add "$package" me/topo_order > "$work/output" 2>&1 || broken "the package can be added"
 
 # README.md explains this notice, so the two have to change together.
-grep -qF 'has 3 calls of `panic` and 23 unproved guards that could panic.' "$work/output" ||
+grep -qF 'has 8 calls of `panic` and 41 unproved guards that could panic.' "$work/output" ||
   broken "an importer is told what README.md says"
 
 # The claims that no call panics are false for this key function, so the program would be rejected
@@ -36,6 +36,8 @@ fn main() {
   order.remove_edge("01", "02")
   order.remove_node("03")
   Console.print(order.nodes().join(" "))
+  order.apply([:add_edge("02", "01"), :add_edge("4", "02")])
+  Console.print(order.nodes().join(" "))
 }
 END
 
@@ -44,4 +46,5 @@ stet run > "$work/printed" 2> "$work/output" || broken "the program runs"
 diff - "$work/printed" << 'END'
 the edge would close a cycle: 3 -> 1 -> 2 -> 3
 1 2
+4 2 1
 END
