@@ -9,8 +9,8 @@ None.
    A batch is refused if its end result would have a cycle, and for no other reason.
 3. A refusal changes nothing, not even the order, so a batch is all or nothing. Its cycle is real: a
    proposed edge, and then edges that exist, or that the batch would have left.
-4. No node or edge appears or disappears unless I asked for it, and each node is listed once. A batch
-   leaves what its single calls would, made in the list's order with no edge ever refused.
+4. No node or edge appears or disappears unless I asked for it, and each node is listed once. A
+   batch leaves what its single calls would, made in the list's order with no edge ever refused.
 5. Removing an edge, or adding one that already points forward, moves nothing.
 6. Adding a backward edge searches and moves only nodes between its ends. A batch searches and moves
    only nodes between the ends of some backward edge. That's an edge that it leaves, and that would

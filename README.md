@@ -145,12 +145,12 @@ to refuse a short cycle, and three times as long as the single call to move ever
   and `successors` and `predecessors` list exactly a node's neighbors.
 - An edge is refused exactly when it would close a cycle. The refusal changes nothing, and its cycle
   is the proposed edge followed by existing ones.
-- Each single edit adds or removes just the nodes and edges that the table above says, and a new node goes
-  where NOTES.md says.
+- Each single edit adds or removes just the nodes and edges that the table above says, and a new
+  node goes where NOTES.md says.
 - The value that added a node stays until the node is removed, and is the one that lists and cycles
   hold. `UnknownNode` holds the value that you passed.
-- Of the single edits, only a backward edge changes the order of the nodes that are there, and a node
-  that isn't between its ends keeps its place relative to every other.
+- Of the single edits, only a backward edge changes the order of the nodes that are there, and a
+  node that isn't between its ends keeps its place relative to every other.
 - `add_edge` only searches for a backward edge or one from a node to itself, and at most twice.
   Whether or not a search finds a cycle, it only visits nodes from one end to the other, and none of
   them twice. `add_edge` never loops forever.
@@ -191,8 +191,8 @@ Code that's under `must not panic` can't use this package. It can't call `add_no
 - A refusal's cycle is a shortest one, and a backward edge moves only nodes that a path ties to one
   of its ends. tests/model.tests checks these, and each call's answer, against a plain edge list.
 - A batch doesn't panic, so one whose end result has a cycle is refused, and any other is accepted.
-  Its cycle goes back by a shortest way, and a batch of one change gives the same answer and order as
-  the single call. tests/batch_model.tests checks these against plain lists.
+  Its cycle goes back by a shortest way, and a batch of one change gives the same answer and order
+  as the single call. tests/batch_model.tests checks these against plain lists.
 - A batch searches only between the ends of backward edges (graph/layout.tests, test/work.sh).
 - A batch doesn't take quadratic time. test/work.sh counts the work of sample batches at two sizes.
 - Apart from `nodes`, a whole call does about the same work in a larger graph, on average, given the
