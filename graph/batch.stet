@@ -35,6 +35,8 @@ fn Batch.of(order: TopoOrder<Node, Id>, changes: [Change<Node>]) -> Batch<Node, 
       :remove_edge(from, to) => batch.remove_edge(order, from, to)
     }
 
+    // The prover only finds the next invariant after a long search without this.
+    prove identical(batch.changes, changes[..at] + [change])
     if has_effect { batch.has_effect = true }
   }
 
