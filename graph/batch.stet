@@ -35,8 +35,6 @@ fn Batch.of(order: TopoOrder<Node, Id>, changes: [Change<Node>]) -> Batch<Node, 
       :remove_edge(from, to) => batch.remove_edge(order, from, to)
     }
 
-    // The prover only finds the next invariant after a long search without this.
-    prove identical(batch.changes, changes[..at] + [change])
     if has_effect { batch.has_effect = true }
   }
 
@@ -79,6 +77,7 @@ fn Batch.add_node(edit self, order: TopoOrder<Node, Id>, node: Node) -> Bool {
   claim if is_valid { @has_its_edges(order) }
   claim if is_valid { @has_its_order(order) }
   claim if is_valid { @was_asked(order) }
+  claim identical(@changes, old @changes + [:add_node(node)])
   claim if is_valid {
     result == order.would_take_effect(old @changes, :add_node(node))
   }
@@ -98,6 +97,7 @@ fn Batch.remove_node(edit self, order: TopoOrder<Node, Id>, node: Node) -> Bool 
   claim if is_valid { @has_its_edges(order) }
   claim if is_valid { @has_its_order(order) }
   claim if is_valid { @was_asked(order) }
+  claim identical(@changes, old @changes + [:remove_node(node)])
   claim if is_valid {
     result == order.would_take_effect(old @changes, :remove_node(node))
   }
@@ -116,6 +116,7 @@ fn Batch.add_edge(edit self, order: TopoOrder<Node, Id>, from: Node, to: Node) -
   claim if is_valid { @has_its_edges(order) }
   claim if is_valid { @has_its_order(order) }
   claim if is_valid { @was_asked(order) }
+  claim identical(@changes, old @changes + [:add_edge(from, to)])
   claim if is_valid {
     result == order.would_take_effect(old @changes, :add_edge(from, to))
   }
@@ -180,6 +181,7 @@ fn Batch.remove_edge(edit self, order: TopoOrder<Node, Id>, from: Node, to: Node
   claim if is_valid { @has_its_edges(order) }
   claim if is_valid { @has_its_order(order) }
   claim if is_valid { @was_asked(order) }
+  claim identical(@changes, old @changes + [:remove_edge(from, to)])
   claim if is_valid {
     result == order.would_take_effect(old @changes, :remove_edge(from, to))
   }
