@@ -1,7 +1,10 @@
 # Notes
 
 ## Open questions
-None.
+- What should a rename do if another node already has the new value's key? The ticket doesn't say.
+  It fails with `KeyTaken`, which holds the new value, and changes nothing. Replacing the other node
+  would lose it and its edges (rule 4), and merging the two would change the renamed node's edges
+  (rule 11) and could close a cycle. To replace it, remove it first.
 
 ## What must always hold
 1. Every edge points forward: nothing is listed before something that it depends on.
@@ -15,15 +18,19 @@ None.
 6. Adding a backward edge searches and moves only nodes between its ends. A batch searches and moves
    only nodes between the ends of some backward edge. That's an edge that it leaves, and that would
    point backward if new nodes went where the single calls put them and nothing moved.
-7. The value that added a node is the one that comes back, until the node is removed. A node that a
-   batch removes and adds again is a new one.
+7. The value that comes back for a node is the one that I last renamed it to, or else the one that
+   added it. A node that's removed and added again, even within a batch, is a new one.
 8. No call panics, unless the key function does or 2^63 nodes have been added.
 9. Memory depends on how large the graph gets, and not on how long it's edited.
 10. A batch never takes quadratic time. Changing one formula by a batch, accepted or refused, costs
     about what the single calls do, however large the graph.
+11. A renamed node has the same place and the same edges as before, and nothing moves.
+12. A rename costs a few lookups on average, however many edges the node has and however large the
+    graph is.
 
 ## Other rules
 - `UnknownNode` holds the value that was passed. If both nodes are unknown, it holds the first.
+- Renaming an unknown node fails with `UnknownNode`, even if the new value's key is taken too.
 - A node from `add_node` goes last. So does a new end of an edge, except that a new source goes
   first if its target is already there. In a batch, that's judged at the edge's place in the list.
 - A refused edge from an unknown node to itself doesn't add that node. Its cycle holds the
