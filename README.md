@@ -180,7 +180,7 @@ proved that no such order gets past the check.
 - A visit is a call of `visit` in graph/search.stet, which gets a node's edges. Any other work, such
   as the reordering that follows a search, or any other call's, is only limited by a test.
 
-`stet add` reports that the package has 8 calls of `panic` and 41 unproved guards, because it
+`stet add` reports that the package has 8 calls of `panic` and 43 unproved guards, because it
 doesn't use the claims. One of those panics is for 2^63 nodes. The others and the guards are still
 checked at run time. Within the bounds above, they're proved never to fail in any call but `apply`.
 

@@ -23,8 +23,8 @@ pub type TopoOrder<Node: Owned + Copy, Id: Key + Owned + Copy> {
   // The key function never changes.
   claim every pub method { @table.has_keys_of(old @table) }
 
-  // No stored value is replaced by one with the same key, though a batch may remove it first.
-  claim every pub method except [apply] { @table.keeps_values_of(old @table) }
+  // Only a rename replaces a stored value by one with the same key. A batch may remove it first.
+  claim every pub method except [rename_node, apply] { @table.keeps_values_of(old @table) }
 
   // Only adding a node uses up a rank.
   claim every pub method except [add_node, add_edge, apply] {
@@ -54,11 +54,18 @@ Cycle<Node: Owned + Shown> is Shown {
   }
 }
 
-// A question was asked about a node that isn't in the order.
+// A question or a rename named a node that isn't in the order.
 pub data UnknownNode<Node: Owned> { node: Node }
 
 UnknownNode<Node: Owned + Shown> is Shown {
   fn text(self) -> Text { "{@node} isn't in the order" }
+}
+
+// A rename was refused, because another node has the key of this new value.
+pub data KeyTaken<Node: Owned> { node: Node }
+
+KeyTaken<Node: Owned + Shown> is Shown {
+  fn text(self) -> Text { "another node has the same key as {@node}" }
 }
 
 // Returns an empty order, in which two nodes are the same if they're equal.
@@ -309,6 +316,15 @@ pub fn TopoOrder.remove_node(edit self, node: Node) -> ignorable Bool {
   slot = @table.remove(node) else return false
   @graph.isolate(slot)
   true
+}
+
+// Gives a node a new value, whose key it's found by from then on. It keeps its place and its edges.
+// If the node isn't there, or another node has that key, it fails and changes nothing.
+pub fn TopoOrder.rename_node(edit self, node: Node, renamed: Node)
+    fails UnknownNode<Node> | KeyTaken<Node> {
+  slot = @known_slot(node)
+  if @table.slot_of(renamed) is some(other) and other != slot { fail KeyTaken { node: renamed } }
+  @table.replace(slot, renamed)
 }
 
 // Makes all of these changes, in turn, or none of them. Only the end result is judged: if that has

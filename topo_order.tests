@@ -44,6 +44,7 @@ test "only nodes that are in the order can be compared" {
 
 expect "{Cycle<Int> { nodes: [2, 1, 2] }}" == "the edge would close a cycle: 2 -> 1 -> 2"
 expect "{UnknownNode { node: 7 }}" == "7 isn't in the order"
+expect "{KeyTaken { node: 7 }}" == "another node has the same key as 7"
 
 // A float can't be a key, so neither can this record.
 data Task { id: Int, hours: F64 }

@@ -88,6 +88,15 @@ pub fn NodeTable.remove(edit self, node: Node) -> Size? {
   slot
 }
 
+// Stores another value in a used slot. No node in any other slot may have its key.
+pub fn NodeTable.replace(edit self, slot: Size, take node: Node) {
+  require @is_used(slot) and (@slot_of(node) else slot) == slot
+
+  @slots.swap_remove(@key_of(@node_at(slot)))
+  @slots[@key_of(node)] = slot
+  @nodes[slot] = node
+}
+
 // The number of slots, used or vacant.
 pub spec fn NodeTable.slot_count(self) -> Int { @nodes.size }
 

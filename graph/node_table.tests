@@ -16,3 +16,12 @@ test "a removed node's slot goes to the next one" {
   expect table.insert("c") == 0 and table.insert("d") == 2
   expect table.slot_of("a") is none and table.node_at(0) == "c"
 }
+
+test "a replaced value's slot is found by the new key alone" {
+  var table = NodeTable<Text, Text>.new(lower)
+  expect table.insert("a") == 0 and table.insert("b") == 1
+  table.replace(0, "c")
+  table.replace(1, "B")
+  expect table.slot_of("a") is none and table.slot_of("c") == 0 and table.slot_of("b") == 1
+  expect table.node_at(0) == "c" and table.node_at(1) == "B" and table.size() == 2
+}
