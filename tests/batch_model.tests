@@ -123,6 +123,19 @@ test "any batches on a few nodes follow the rules" (batches: List<Steps>) {
   }
 }
 
+test "batches follow the rules after nodes have swapped names" (rounds: List<(Steps, Name, Name)>) {
+  var order = topo_order.keyed_by(name_of)
+  for round, (steps, a, b) in rounds {
+    apply(edit order, List.filled_by(steps.size, at => change_for(steps[at], 100 * round + at + 1)))
+    for (name, new_name) in [(a, -1), (b, a), (-1, b)] {
+      node = Node { name, serial: 0 }
+      if order.has_node(node) {
+        order.rename_node(node, Node { name: new_name, serial: 100 * round + 99 })
+      }
+    }
+  }
+}
+
 // Most edges agree with the names' order, so that a large batch is often accepted.
 fn random_change(edit rng: random.Rng, order: Order, size: Int, serial: Int) -> Change<Node> {
   a = Node { name: rng.below(size), serial }

@@ -2,7 +2,7 @@
 // so the model doesn't predict one. It says what may have changed since the last call.
 
 import random
-import topo_order { TopoOrder }
+import topo_order { KeyTaken, TopoOrder, UnknownNode }
 
 // Only the name counts for lookup. No two edits are given the same serial number, so the tests can
 // tell which value the order has stored.
@@ -18,7 +18,13 @@ fn names_in(order: Order) -> List<Int> { order.nodes().map(name_of) }
 
 // With few names, generated steps often meet.
 type Name = Int where 0 <= it < 7
-type Step = add_node(Name) | remove_node(Name) | add_edge(Name, Name) | remove_edge(Name, Name)
+
+type Step =
+  | add_node(Name)
+  | remove_node(Name)
+  | rename_node(Name, Name)
+  | add_edge(Name, Name)
+  | remove_edge(Name, Name)
 
 type Model { nodes: Map<Int, Node> = Map(), edges: List<(Int, Int)> = [], serial: Int = 0 }
 
@@ -27,7 +33,7 @@ fn Model.fresh_value(edit self, name: Int) -> Node {
   Node { name, serial: @serial }
 }
 
-// The first value with a name is the one that's kept.
+// Adding a node never replaces the value that has its name.
 fn Model.add(edit self, node: Node) {
   if not @nodes.has(node.name) { @nodes[node.name] = node }
 }
@@ -59,6 +65,30 @@ fn remove_node(edit order: Order, edit model: Model, name: Int) {
   model.edges.retain(((a, b)) => a != name and b != name)
   expect order.remove_node(alias(name)) == (model.nodes.swap_remove(name) is not none)
   expect names_in(order) == before.filter(other => other != name)
+}
+
+fn rename_node(edit order: Order, edit model: Model, name: Int, new_name: Int) {
+  before = order
+  renamed = model.fresh_value(new_name)
+  if not model.nodes.has(name) {
+    expect order.rename_node(alias(name), renamed) fails UnknownNode { node }
+      and node == alias(name)
+    expect order == before
+  } else if new_name != name and model.nodes.has(new_name) {
+    expect order.rename_node(alias(name), renamed) fails KeyTaken { node } and node == renamed
+    expect order == before
+  } else {
+    order.rename_node(alias(name), renamed)
+    model.nodes.swap_remove(name)
+    model.nodes[new_name] = renamed
+    for edit edge in model.edges {
+      if edge.0 == name { edge.0 = new_name }
+      if edge.1 == name { edge.1 = new_name }
+    }
+
+    expect order.nodes()
+      == before.nodes().map(node => if node.name == name { renamed } else { node })
+  }
 }
 
 fn remove_edge(edit order: Order, edit model: Model, from: Int, to: Int) {
@@ -138,6 +168,7 @@ test "any calls on a few nodes follow the rules" (steps: List<Step>) {
     match step {
       :add_node(node) => add_node(edit order, edit model, node)
       :remove_node(node) => remove_node(edit order, edit model, node)
+      :rename_node(node, renamed) => rename_node(edit order, edit model, node, renamed)
       :add_edge(from, to) => add_edge(edit order, edit model, from, to)
       :remove_edge(from, to) => remove_edge(edit order, edit model, from, to)
     }
@@ -165,6 +196,22 @@ test "long runs that mostly add edges follow the rules" {
       remove_edge(edit order, edit model, from, to)
     } else {
       add_edge(edit order, edit model, rng.below(size), rng.below(size))
+    }
+
+    expect_agreement(order, model)
+  }
+}
+
+// New edges don't use the last three names, so a rename often finds one that isn't taken.
+test "long runs that rename linked nodes follow the rules" {
+  size = each(5, 12)
+  var rng = random.new(each(1, 2, 3)), order = topo_order.keyed_by(name_of), model = Model {}
+  for _ in 0..300 {
+    (a, b) = (rng.below(size + 3), rng.below(size + 3))
+    match rng.below(10) {
+      0 => remove_node(edit order, edit model, a)
+      1..=4 => rename_node(edit order, edit model, a, b)
+      else => add_edge(edit order, edit model, rng.below(size), rng.below(size))
     }
 
     expect_agreement(order, model)
