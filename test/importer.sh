@@ -38,6 +38,10 @@ fn main() {
   Console.print(order.nodes().join(" "))
   order.apply([:add_edge("02", "01"), :add_edge("4", "02")])
   Console.print(order.nodes().join(" "))
+  order.rename_node("02", "5")
+  order.rename_node("5", "01") catch e { Console.print("{e}") }
+  order.rename_node("02", "6") catch e { Console.print("{e}") }
+  Console.print(order.nodes().join(" "))
 }
 END
 
@@ -47,4 +51,7 @@ diff - "$work/printed" << 'END'
 the edge would close a cycle: 3 -> 1 -> 2 -> 3
 1 2
 4 2 1
+another node has the same key as 01
+02 isn't in the order
+4 5 1
 END

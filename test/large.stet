@@ -51,6 +51,20 @@ fn hub(size: Int) {
   check(order.nodes() == [0] and order.predecessors(0) == [], "only the hub is left")
 }
 
+fn renamed_hub(size: Int) {
+  var order = topo_order.new<Int>()
+  for n in 1..=size { order.add_edge(0, n) }
+  count = 10 * size
+  timed("rename a node with {size} edges, {count} times", () => {
+    for n in 0..count { order.rename_node(-n, -n - 1) }
+  })
+
+  others = List.filled_by(size, n => n + 1)
+  check(order.nodes() == [-count] + others, "nothing moved")
+  check(order.successors(-count) == others, "the hub has every edge")
+  check(others.all(n => order.predecessors(n) == [-count]), "each edge leaves the new name")
+}
+
 fn random_edges(size: Int, count: Int) {
   var rng = random.new(1), order = topo_order.new<Int>(), accepted = List<(Int, Int)>()
   for n in 0..size { order.add_node(n) }
@@ -148,6 +162,7 @@ fn main() {
   long_chain(size)
   short_backward_edges(size)
   hub(size)
+  renamed_hub(size / 2)
   random_edges(size, size)
   random_edges(size / 100, size / 20)
   reversed_chain(size)

@@ -32,6 +32,14 @@ fn replace_nodes(rounds: Int) -> Bool {
   order.size() == 1001
 }
 
+// In each round, every node of a chain gets a key that was never seen before.
+fn rename_nodes(rounds: Int) -> Bool {
+  var order = new<Int>()
+  for n in 1..1000 { order.add_edge(n - 1, n) }
+  for n in 0..1000 * rounds { order.rename_node(n, n + 1000) catch _ { return false } }
+  order.nodes() == List.filled_by(1000, n => 1000 * rounds + n)
+}
+
 // Each batch gives another hub 1,000 new nodes, and removes those of the last round. One like it is
 // refused first.
 fn edit_by_batches(rounds: Int) -> Bool {
@@ -92,6 +100,7 @@ for direction in outward inward; do
 done
 
 stays_level 'replace_nodes(rounds)'
+stays_level 'rename_nodes(rounds)'
 stays_level 'edit_by_batches(rounds)'
 for seed in 1 2 3; do stays_level "edit_at_random(rounds, $seed)"; done
 exit $status

@@ -53,6 +53,8 @@ is_local 'order.add_edge(mid, -3)'
 is_local 'order.add_node(-3)'
 is_local 'order.remove_edge(mid, mid + 2)'
 is_local 'order.remove_node(mid)'
+is_local 'order.rename_node(mid, -3); order.has_edge(-3, mid + 2)'
+is_local '{ order.rename_node(mid, 0); false } catch _ { true }'
 is_local 'order.comes_before(0, size - 1) and order.has_edge(mid, mid + 2)'
 is_local 'order.successors(mid) == [mid + 2] and order.predecessors(mid) == [mid - 2]'
 
@@ -112,3 +114,7 @@ size = each(1000, 100000); var order = popular_input(size); true'
 accepted ':add_edge(-1, -2)'
 refused ':add_edge(-1, -1)' 2
 refused ':remove_node(-1), :add_edge(0, 0)' 2
+
+# Nor has a rename of that input. The run is long enough to include any upkeep of the table of keys.
+renames='for n in 3..300000 { order.rename_node(-n, -n - 1) }'
+is_local "order.rename_node(-1, -3); $renames; order.has_edge(-300000, 0)"
