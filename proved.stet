@@ -73,6 +73,26 @@ pub fn name_by_another_title(edit plan: Plan, task: Task, title: Text, other: Ta
   tasks
 }
 
+// Whatever a task is renamed to, no other task is lost, overwritten or freed from waiting for it.
+pub fn recode(edit plan: Plan, task: Task, renamed: Task, other: Task) {
+  claim if (old plan).holds(other) and not plan.is_same(other, task) { plan.holds(other) }
+  claim if (old plan).has_edge(task, other) {
+    plan.has_edge(if succeeds { renamed } else { task }, other)
+  }
+
+  plan.rename_node(task, renamed)
+}
+
+// A rename can always be taken back, and that leaves every link and the order as they were.
+pub fn undo_rename(edit plan: Plan, task: Task, renamed: Task, a: Task, b: Task) {
+  claim succeeds
+  claim plan.has_edge(a, b) == (old plan).has_edge(a, b)
+  claim plan.precedes(a, b) == (old plan).precedes(a, b)
+
+  plan.rename_node(task, renamed) catch _ { return }
+  plan.rename_node(renamed, task)
+}
+
 // No batch gets two tasks to wait for each other, whatever it did first, and trying loses nothing.
 pub fn deadlock(edit plan: Plan, earlier: [Change<Task>], a: Task, b: Task) {
   claim fails and identical(plan, old plan)

@@ -322,6 +322,38 @@ pub fn TopoOrder.remove_node(edit self, node: Node) -> ignorable Bool {
 // If the node isn't there, or another node has that key, it fails and changes nothing.
 pub fn TopoOrder.rename_node(edit self, node: Node, renamed: Node)
     fails UnknownNode<Node> | KeyTaken<Node> {
+  claim never panics
+  claim succeeds
+    == ((old self).has_node(node) and (@is_same(node, renamed) or not (old self).has_node(renamed)))
+  claim if fails { identical(self, old self) }
+  claim if fails UnknownNode { node: missing } { not @has_node(node) and identical(missing, node) }
+  claim if fails KeyTaken { node: refused } { @has_node(node) and identical(refused, renamed) }
+
+  // The new value takes over from the old one, and every other value stays.
+  claim @size() == (old self).size()
+  claim if succeeds { @holds(renamed) }
+  claim if succeeds {
+    every a: Node {
+      @has_node(a) == (@is_same(a, renamed) or ((old self).has_node(a) and not @is_same(a, node)))
+    }
+  }
+
+  claim every a: Node {
+    if (old self).holds(a) and not @is_same(a, node) { @holds(a) }
+  }
+
+  // Any two nodes are linked and ordered as they were under their former names.
+  claim if succeeds {
+    every a: Node, b: Node {
+      former_a = if @is_same(a, renamed) { node } else { a }
+      former_b = if @is_same(b, renamed) { node } else { b }
+      if @has_node(a) and @has_node(b) {
+        @has_edge(a, b) == (old self).has_edge(former_a, former_b)
+          and @precedes(a, b) == (old self).precedes(former_a, former_b)
+      }
+    }
+  }
+
   slot = @known_slot(node)
   if @table.slot_of(renamed) is some(other) and other != slot { fail KeyTaken { node: renamed } }
   @table.replace(slot, renamed)

@@ -91,10 +91,32 @@ pub fn NodeTable.remove(edit self, node: Node) -> Size? {
 // Stores another value in a used slot. No node in any other slot may have its key.
 pub fn NodeTable.replace(edit self, slot: Size, take node: Node) {
   require @is_used(slot) and (@slot_of(node) else slot) == slot
+  claim @size() == (old self).size() and @slot_count() == (old self).slot_count()
+  claim every other: Size { @is_used(other) == (old self).is_used(other) }
+  claim every a: Node {
+    @slot_of(a)
+      == if @is_same(a, old node) {
+        some(slot)
+      } else if (old self).slot_of(a) == slot {
+        none
+      } else {
+        (old self).slot_of(a)
+      }
+  }
+
+  claim @has_keys_of(old self) and @holds(old node)
+  claim every a: Node {
+    if (old self).holds(a) and (old self).slot_of(a) != slot { @holds(a) }
+  }
 
   @slots.swap_remove(@key_of(@node_at(slot)))
+  prove every key, other in @slots { (old @slots).get(key) == other and other != slot }
+  prove every key, other in @slots { @nodes[other] is some(kept) and @key_of(kept) == key }
   @slots[@key_of(node)] = slot
   @nodes[slot] = node
+  prove every _, other in @slots {
+    other == slot or identical(@nodes[other], (old @nodes)[other])
+  }
 }
 
 // The number of slots, used or vacant.
