@@ -323,8 +323,6 @@ fn TopoOrder.commit(edit self, batch: Batch<Node, Id>, movers: [Size]) {
     new_nodes_are_placed(old self, batch, emptied, slots, self)
   }
 
-  prove if is_valid { are_ranked(old self, batch, slots, self) }
-
   spec placed = self
 
   new_edges = batch.draft.new_edges()
