@@ -93,6 +93,28 @@ fn main() {
 }
 ```
 
+## Renaming a node
+`rename_node` gives a node a new value. The node keeps its place and its edges.
+
+```stet
+import me/topo_order
+
+fn main() {
+  var plan = topo_order.new<Text>()
+  plan.add_edge("dig", "pour")
+  plan.add_edge("pour", "frame")
+  plan.rename_node("pour", "slab")
+  Console.print(plan.nodes().join(", "))  // dig, slab, frame
+
+  plan.rename_node("slab", "dig") catch e {
+    Console.print("{e}")  // another node has the same key as dig
+  }
+}
+```
+
+The old key is then free for a new node. If the new value has the same key, only the stored value
+changes, so `plan.rename_node(dig, Task { ..dig, hours: 8.0 })` changes a task's hours.
+
 ## Calls
 | Call | What it does |
 |-|-|
@@ -101,16 +123,19 @@ fn main() {
 | `remove_edge(from, to)` | Removes an edge, and keeps its ends. |
 | `remove_node(node)` | Removes a node and its edges. |
 | `apply(changes)` | Makes a list of those four changes, or none of them. It fails with a `Cycle` if the end result would have one. |
+| `rename_node(node, renamed)` | Gives a node a new value, and moves nothing. It fails with `KeyTaken` if another node has that value's key. It can't be part of a batch. |
 | `nodes()` | Lists every node, in order. |
 | `comes_before(a, b)` | Says whether a is earlier in the current order. That needn't mean that b depends on a. |
 | `successors(node)`, `predecessors(node)` | List the node's direct neighbors, in order. |
 | `has_node(node)`, `has_edge(from, to)`, `size()` | Say what's there. `size` counts the nodes. |
 
-The four single edits return false if there was nothing to do, as with a duplicate edge or an
-unknown node to remove. `apply` returns false if none of its changes had anything to do.
-`comes_before`, `successors` and `predecessors` fail with `UnknownNode` for a node that isn't there.
+The four calls that add or remove return false if there was nothing to do, as with a duplicate edge
+or an unknown node to remove. `apply` returns false if none of its changes had anything to do.
+`rename_node`, `comes_before`, `successors` and `predecessors` fail with `UnknownNode` for a node
+that isn't there. A rename that fails changes nothing.
 
-Any value with a node's key names that node, but lists and cycles hold the value that added it.
+Any value with a node's key names that node, but lists and cycles hold the value that it was last
+renamed to, or else the one that added it.
 
 A cycle's `nodes` begin with the refused edge and end where they began, as in `[c, a, b, c]`. An edge
 from a to itself gives `[a, a]`.
@@ -138,7 +163,8 @@ the single calls do, however large the graph.
 In a graph of a million Int nodes, we measured about 0.15 µs to add a forward edge with its new
 node, 20 ms to list the order, and 65 ms for an edge that moves every node. A batch took about 1 µs
 to refuse a short cycle, and three times as long as the single call to move every node. Loading
-100,000 nodes and 300,000 edges in no order took 0.35 s. test/large.stet has these jobs.
+100,000 nodes and 300,000 edges in no order took 0.35 s, and renaming a node with 100,000 edges a
+million times took 65 ms. test/large.stet has these jobs.
 
 ## What's proved
 - Every edge points forward. `nodes` lists each node once, in the order that `comes_before` reports,
@@ -147,8 +173,11 @@ to refuse a short cycle, and three times as long as the single call to move ever
   is the proposed edge followed by existing ones.
 - Each single edit adds or removes just the nodes and edges that the table above says, and a new
   node goes where NOTES.md says.
-- The value that added a node stays until the node is removed, and is the one that lists and cycles
-  hold. `UnknownNode` holds the value that you passed.
+- A renamed node keeps its place and its edges under the new key, and no other node changes. A
+  rename fails exactly when the node is unknown or another has that key, and then changes nothing.
+- The value that added a node, or that it was renamed to, stays until the node is renamed or
+  removed, and is the one that lists and cycles hold. `UnknownNode` and `KeyTaken` hold the value
+  that you passed.
 - Of the single edits, only a backward edge changes the order of the nodes that are there, and a
   node that isn't between its ends keeps its place relative to every other.
 - `add_edge` only searches for a backward edge or one from a node to itself, and at most twice.
