@@ -155,10 +155,10 @@ those nodes, which at worst is the whole graph. Everything else is a few hash lo
 average. The memory of removed nodes and edges is reused.
 
 Many backward edges can take quadratic time if they're added one by one. Putting 40,000 nodes at the
-front of a chain took 38 s, with `add_node` and then `add_edge` for each. So use a batch, which at
-worst costs about as much as sorting its changes, the nodes that are tied to its backward edges and
-lie between their ends, and those nodes' edges. Changing a formula by a batch costs a few times what
-the single calls do, however large the graph.
+front of a chain took 38 s, with `add_node` and then `add_edge` for each. So put them all in one
+batch, which at worst costs about as much as sorting its changes, the nodes that are tied to its
+backward edges and lie between their ends, and those nodes' edges. Changing a formula by a batch
+costs a few times what the single calls do, however large the graph.
 
 In a graph of a million Int nodes, we measured about 0.15 µs to add a forward edge with its new
 node, 20 ms to list the order, and 65 ms for an edge that moves every node. A batch took about 1 µs
@@ -169,32 +169,34 @@ million times took 65 ms. test/large.stet has these jobs.
 ## What's proved
 - Every edge points forward. `nodes` lists each node once, in the order that `comes_before` reports,
   and `successors` and `predecessors` list exactly a node's neighbors.
-- An edge is refused exactly when it would close a cycle. The refusal changes nothing, and its cycle
-  is the proposed edge followed by existing ones.
-- Each single edit adds or removes just the nodes and edges that the table above says, and a new
-  node goes where NOTES.md says.
+- `add_edge` refuses an edge exactly when it would close a cycle. The refusal changes nothing, and
+  its cycle is the proposed edge followed by existing ones.
+- The four calls that add or remove change just the nodes and edges that the table above says. A new
+  node goes last, except that an edge's new source goes first if its target is already there.
 - A renamed node keeps its place and its edges under the new key, and no other node changes. A
   rename fails exactly when the node is unknown or another has that key, and then changes nothing.
 - The value that added a node, or that it was renamed to, stays until the node is renamed or
   removed, and is the one that lists and cycles hold. `UnknownNode` and `KeyTaken` hold the value
   that you passed.
-- Of the single edits, only a backward edge changes the order of the nodes that are there, and a
-  node that isn't between its ends keeps its place relative to every other.
-- `add_edge` only searches for a backward edge or one from a node to itself, and at most twice.
-  Whether or not a search finds a cycle, it only visits nodes from one end to the other, and none of
-  them twice. `add_edge` never loops forever.
-- No call other than `apply` panics until about 2^63 nodes have been added to one order, counting
-  removed ones, and two for each change in a batch. Then `add_node` and `add_edge` may.
+- Outside a batch, nodes only move when you add a backward edge, whose source is later in the order
+  than its target. A node that isn't between its ends keeps its place relative to every other.
+- `add_edge` doesn't search if the edge already points forward. Otherwise it makes at most two
+  searches. Each visits only the edge's ends and nodes between them, and none of those twice.
+  `add_edge` never loops forever.
+- No call other than `apply` panics, except that `add_node` and `add_edge` may once about 2^63 nodes
+  have been added to one order. That counts removed nodes, and up to two for each change in a batch.
 
-These are proved of every batch that doesn't panic. That none does is only tested.
-- A refusal changes nothing. Its cycle is one of the end result, begins with an edge that the batch
-  adds, and holds the values that would have been stored. So a batch is only refused for a cycle.
+That `apply` doesn't panic is only tested, and a panic could leave a batch partly made. These are
+proved of every batch that doesn't panic.
+- A batch is only refused if its end result has a cycle, and then nothing changes. You get such a
+  cycle, which begins with an edge that the batch adds, and holds the values that would have been
+  stored.
 - An accepted batch leaves just the nodes, edges and values that were asked for, and returns whether
   any change had something to do.
 - It never loops forever.
 
-These are checked on every call of `apply`, which panics if the order that it found breaks one. It's
-proved that no such order gets past the check.
+The way that `apply` finds its new order isn't proved. So on every call it checks that order against
+these rules, and panics if one is broken. It's proved that the check lets no bad order through.
 - Every edge points forward, so a batch whose end result has a cycle is never accepted.
 - New nodes go where the single calls put them, and a node that isn't between the ends of a backward
   edge keeps its place relative to every other.
@@ -205,13 +207,13 @@ proved that no such order gets past the check.
   does the call. They don't cover running out of memory.
 - Your own claims can build on these, but `stet prove` may reject them if your key function can
   panic, even by overflowing. So make a key such as `(row, column)`, and not `row * 1000 + column`.
-- They take `has_node` and `has_edge` as the meaning of what's in the graph.
-- A visit is a call of `visit` in graph/search.stet, which gets a node's edges. Any other work, such
-  as the reordering that follows a search, or any other call's, is only limited by a test.
+- They trust `has_node` and `has_edge` to say what's in the graph.
+- They don't say how long a call takes. They only limit which nodes `add_edge` visits, meaning those
+  whose edges it gets by `visit` in graph/search.stet. All other work is only limited by tests.
 
 `stet add` reports that the package has 8 calls of `panic` and 43 unproved guards, because it
 doesn't use the claims. One of those panics is for 2^63 nodes. The others and the guards are still
-checked at run time. Within the bounds above, they're proved never to fail in any call but `apply`.
+checked at run time. Within the limits above, they're proved never to fail in any call but `apply`.
 
 Code that's under `must not panic` can't use this package. It can't call `add_node`, `add_edge`,
 `apply` or `nodes`, and may be refused other calls.
