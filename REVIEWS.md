@@ -31,3 +31,36 @@ These are slow, but give the right answers.
 3. **A backward edge pays for every edge of the nodes that it searches,** as README.md says, even
    those that lead outside its ends. Swapping two neighbors back and forth 500 times took 1 ms when
    one of them had 1,000 later dependents, and 0.84 s when it had a million.
+
+## 2027-01-06, at 00aa09f
+A second review, which looked where the first didn't. No bug was found in the package.
+
+### What was tried
+- Every graph on five nodes with no edge from a node to itself, with its backward edges added by one
+  batch. Exactly 29,281 of the 1,048,576 were accepted, which is the known number of acyclic ones.
+- Every batch of three changes among five nodes, on each of the 64 graphs of four nodes in a fixed
+  order: 13.8 million in all. Also 60,000 random batches with a few changes in several parts of a
+  graph of 300 to 10,000 nodes. A new model checked each answer, what moved, and that cycles were
+  shortest. Nothing differed or panicked.
+- An order that had had 4.4 billion nodes added and removed. It still listed and reordered rightly.
+- JavaScript and Wasm builds of a caller. They gave the native build's orders for 400 batches, and
+  handled a chain of 300,000 nodes. The ticket's case 6 took 1.4 s and 0.25 s.
+- Keys in patterns that might hash badly, a node of 8 MB, a key function that holds a large Map, and
+  a graph that shrank from a million nodes to five. None was slow, except that a cycle copies its
+  nodes, so a refusal through the large one took 2 ms. Formulas with up to 200 inputs cost one to
+  three times the single calls on average.
+- Copies and Frozen snapshots of an order, and 1,000 tasks that each added one edge of a ring to a
+  shared order. Just one was refused.
+- Releases of importing programs: with a node whose fields are private, under `must only panic
+  explicitly`, and with claims of their own. All passed. As README.md warns, `must not panic` is
+  refused, and so are claims with a key that can overflow.
+- 100,000 random edits of the demo's sheet, against a plain evaluator. Every value matched.
+
+### For the owner to decide
+1. **An importer's own claims are slow to prove.** A release with one short claim about `add_edge`
+   and one about `apply`, keyed by `(row, column)`, took about 3 minutes on a busy machine, since it
+   proved the package again for those types. One with no claims took 5 s. With the key
+   `row * 1000 + column`, the rejection took 7 minutes. README.md doesn't mention the wait.
+2. **The demo's `recalculate` panics if a sum doesn't fit an Int.** Make each of 64 cells 1 plus all
+   the cells before it, and it stops with an overflow. The demo reads no input, so this only
+   matters to someone who starts from it.
