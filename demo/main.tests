@@ -60,3 +60,21 @@ test "a sheet shows just the cells that its accepted formulas name" (edits: List
     for name, value in values { expect evaluate(accepted, name, []) == value }
   }
 }
+
+// This runs out of time if each edit goes through the other readers.
+test "40,000 formulas that read one blank cell are quick to edit, and it goes with the last" {
+  var sheet = Sheet { order: topo_order.new<Text>() }
+  cells = List.filled_by(40_000, n => "c{n}")
+  for number in [1, 2] {
+    for cell in cells { sheet.set(cell, Formula { number, inputs: ["rate"] }) }
+  }
+
+  values = sheet.recalculate()
+  expect values.size == 40_001 and values["rate"] == 0 and cells.all(cell => values[cell] == 2)
+
+  for cell in cells[1..] { sheet.set(cell, Formula { number: 3 }) }
+  expect sheet.recalculate()["rate"] == 0
+  sheet.set(cells[0], Formula { number: 3 })
+  plain = sheet.recalculate()
+  expect plain.size == 40_000 and cells.all(cell => plain[cell] == 3)
+}
