@@ -4,6 +4,8 @@
 # so a busy machine can't change the verdict.
 set -eu
 
+module=topo_order.stet
+
 # The even nodes form one chain and the odd ones another, and both run on past the ends of any edge
 # that's added. The first and last nodes, -1 and -2, have no edges.
 graph='fn two_chains(size: Int) -> TopoOrder<Int, Int> {
@@ -18,7 +20,7 @@ size = each(1000, 100000); mid = size / 2; var order = two_chains(size); true'
 
 # Sets small and large to the work of a line, which has to be true in both graphs.
 measure() {
-  report=$(printf '%s\n  %s\n' "$graph" "$1" | stet eval topo_order.stet --cost)
+  report=$(printf '%s\n  %s\n' "$graph" "$1" | stet eval "$module" --cost)
   if ! echo "$report" | grep -q '^  .* => true (all 2 cases)$'; then
     printf 'broken: this should be true: %s\n%s\n' "$1" "$report" >&2
     exit 1
@@ -118,3 +120,35 @@ refused ':remove_node(-1), :add_edge(0, 0)' 2
 # Nor has a rename of that input. The run is long enough to include any upkeep of the table of keys.
 renames='for n in 3..300000 { order.rename_node(-n, -n - 1) }'
 is_local "order.rename_node(-1, -3); $renames; order.has_edge(-300000, 0)"
+
+# In the sample spreadsheet, a crowd of cells read both blank, which was never set, and filled. The
+# cell early comes before those two, c0 is one of the crowd, and new isn't in the sheet yet.
+module=demo/main.stet
+graph='fn crowded_sheet(size: Int) -> Sheet {
+  var sheet = Sheet { order: topo_order.new<Text>() }
+  for n in 0..size { sheet.set("c{n}", Formula { inputs: ["blank", "filled"] }) catch _ {} }
+  sheet.set("filled", Formula { number: 1 }) catch _ {}
+  sheet.set("last", Formula { inputs: ["early"] }) catch _ {}
+  sheet
+}
+fn try_each_change(edit sheet: Sheet, cell: Text, input: Text) -> Bool {
+  choices: List<List<Text>> = [[input], [], ["other"], [input, input], ["c1", input, "other"]]
+  for before in choices {
+    for after in choices {
+      sheet.set(cell, Formula { inputs: before }) catch _ { return false }
+      sheet.set(cell, Formula { inputs: after }) catch _ { return false }
+    }
+  }
+  sheet.set(cell, Formula { inputs: [input, cell] }) catch _ { return true }
+  false
+}
+size = each(1000, 100000); var sheet = crowded_sheet(size); true'
+
+# No change of a formula has any business with the other readers of its old or new inputs.
+for input in filled blank; do
+  for cell in early c0 new; do is_local "try_each_change(edit sheet, \"$cell\", \"$input\")"; done
+done
+
+# This run is long enough to include any upkeep as the inputs lose their readers.
+measure 'for n in 0..size { sheet.set("c{n}", Formula {}) }; not sheet.order.has_node("blank")'
+[ "$large" -le $((200 * small)) ] || { echo "broken: more readers cost more each" >&2; exit 1; }
