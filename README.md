@@ -127,6 +127,7 @@ changes, so `plan.rename_node(dig, Task { ..dig, hours: 8.0 })` changes a task's
 | `nodes()` | Lists every node, in order. |
 | `comes_before(a, b)` | Says whether a is earlier in the current order. That needn't mean that b depends on a. |
 | `successors(node)`, `predecessors(node)` | List the node's direct neighbors, in order. |
+| `has_successors(node)` | Says whether any edge leaves the node, without the cost of listing them. It's false for a node that isn't there. |
 | `has_node(node)`, `has_edge(from, to)`, `size()` | Say what's there. `size` counts the nodes. |
 
 The four calls that add or remove return false if there was nothing to do, as with a duplicate edge
@@ -211,7 +212,7 @@ these rules, and panics if one is broken. It's proved that the check lets no bad
 - They don't say how long a call takes. They only limit which nodes `add_edge` visits, meaning those
   whose edges it gets by `visit` in graph/search.stet. All other work is only limited by tests.
 
-`stet add` reports that the package has 8 calls of `panic` and 43 unproved guards, because it
+`stet add` reports that the package has 8 calls of `panic` and 44 unproved guards, because it
 doesn't use the claims. One of those panics is for 2^63 nodes. The others and the guards are still
 checked at run time. Within the limits above, they're proved never to fail in any call but `apply`.
 

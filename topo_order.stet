@@ -109,6 +109,14 @@ pub fn TopoOrder.has_edge(self, from: Node, to: Node) -> Bool {
     and @graph.has_edge(source, target)
 }
 
+// Says whether any edge leaves this node, without listing them. None leaves an unknown node.
+pub fn TopoOrder.has_successors(self, node: Node) -> Bool {
+  claim never panics
+  claim result == any a: Node { @has_edge(node, a) }
+
+  @table.slot_of(node) is some(slot) and not @graph.successors[slot].is_empty()
+}
+
 // Says whether a is earlier than b in the current order, which it may be with no path between them.
 pub fn TopoOrder.comes_before(self, a: Node, b: Node) -> Bool fails UnknownNode<Node> {
   claim never panics

@@ -103,6 +103,14 @@ test "a steady turnover of nodes needs no more slots" {
   expect order.nodes() == [1000] and order.graph.ranks.size == 2
 }
 
+test "a node has successors until the last edge that leaves it is gone" {
+  var order = order_of([], [("a", "b"), ("a", "c")])
+  expect order.has_successors("a") and not order.has_successors("b")
+  expect not order.has_successors("x")
+  expect order.remove_edge("a", "b") and order.has_successors("a")
+  expect order.remove_node("c") and not order.has_successors("a")
+}
+
 test "a node's neighbors are listed in order" {
   order = order_of(["a", "b", "c", "d"], [("a", "d"), ("c", "d"), ("a", "b"), ("b", "d")])
   expect order.successors("a") == ["b", "d"] and order.predecessors("d") == ["a", "b", "c"]

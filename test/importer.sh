@@ -17,7 +17,7 @@ cd "$work/app"
 stet add "$package" me/topo_order > "$work/output" 2>&1 || broken "the package can be added"
 
 # README.md explains this notice, so the two have to change together.
-grep -qF 'has 8 calls of `panic` and 43 unproved guards that could panic.' "$work/output" ||
+grep -qF 'has 8 calls of `panic` and 44 unproved guards that could panic.' "$work/output" ||
   broken "an importer is told what README.md says"
 
 # The claims that no call panics are false for this key function, so the program would be rejected

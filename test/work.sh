@@ -117,6 +117,9 @@ accepted ':add_edge(-1, -2)'
 refused ':add_edge(-1, -1)' 2
 refused ':remove_node(-1), :add_edge(0, 0)' 2
 
+# Nor has asking whether there are any.
+is_local 'order.has_successors(-1)'
+
 # Nor has a rename of that input. The run is long enough to include any upkeep of the table of keys.
 renames='for n in 3..300000 { order.rename_node(-n, -n - 1) }'
 is_local "order.rename_node(-1, -3); $renames; order.has_edge(-300000, 0)"

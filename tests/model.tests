@@ -176,6 +176,7 @@ test "any calls on a few nodes follow the rules" (steps: List<Step>) {
     expect_agreement(order, model)
     for a in 0..7 {
       expect order.has_node(alias(a)) == model.nodes.has(a)
+      expect order.has_successors(alias(a)) == model.edges.any(edge => edge.0 == a)
       if not model.nodes.has(a) { expect_unknown(order, model, a) }
       for b in 0..7 {
         expect order.has_edge(alias(a), alias(b)) == model.edges.has((a, b))
