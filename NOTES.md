@@ -27,6 +27,9 @@
 11. A renamed node has the same place and the same edges as before, and nothing moves.
 12. A rename costs a few lookups on average, however many edges the node has and however large the
     graph is.
+13. Changing a formula in the sample takes no longer, on average, because many other cells read one
+    of its old or new inputs, blank or not. Refusing a circular one can, if the search for its cycle
+    has to go through that input, as README.md's costs say of any node with many edges.
 
 ## Other rules
 - `UnknownNode` holds the value that was passed. If both nodes are unknown, it holds the first.
@@ -37,3 +40,4 @@
   source's value twice.
 - A batch of one change gives the same answer and order as the single call. A longer one may give
   another order than its single calls would.
+- In the sample, a cell that was never set counts as 0, and is shown just while a formula reads it.

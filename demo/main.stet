@@ -22,9 +22,7 @@ fn Sheet.set(edit self, cell: Text, take formula: Formula) {
 // Removing an edge keeps its ends, so this removes any of these cells that's blank and unread.
 fn Sheet.forget_unused(edit self, cells: [Text]) {
   for cell in cells {
-    if not @formulas.has(cell) and @order.has_node(cell) and @order.successors(cell).is_empty() {
-      @order.remove_node(cell)
-    }
+    if not @formulas.has(cell) and not @order.has_successors(cell) { @order.remove_node(cell) }
   }
 }
 
