@@ -78,3 +78,50 @@ test "40,000 formulas that read one blank cell are quick to edit, and it goes wi
   plain = sheet.recalculate()
   expect plain.size == 40_000 and cells.all(cell => plain[cell] == 3)
 }
+
+fn printed(sheet: Sheet) -> Text {
+  var stdout = FakeStdout.new()
+  with Console = edit stdout { sheet.print() }
+  stdout.out.utf8_lossy().trim()
+}
+
+test "a sum that's too large only affects its own cell and its readers, until it's mended" {
+  var sheet = Sheet { order: topo_order.new<Text>() }
+  sheet.set("a", Formula { number: Int.max_value() })
+  sheet.set("b", Formula { number: 1, inputs: ["a"] })
+  sheet.set("c", Formula { number: 7 })
+  sheet.set("d", Formula { inputs: ["b"] })
+  expect printed(sheet) == "a = 9223372036854775807, b = out of range, c = 7, d = out of range"
+  sheet.set("a", Formula { number: 5 })
+  expect printed(sheet) == "a = 5, b = 6, c = 7, d = 6"
+}
+
+test "a total that fits is exact, whatever the order of its inputs" {
+  var sheet = Sheet { order: topo_order.new<Text>() }
+  sheet.set("a", Formula { number: Int.max_value() })
+  sheet.set("b", Formula { number: 1 })
+  sheet.set("c", Formula { number: -5 })
+  inputs = each("abc", "acb", "bac", "bca", "cab", "cba").chars.map(name => "{name}")
+  sheet.set("d", Formula { inputs })
+  sheet.set("e", Formula { number: -1, inputs: ["a", "b"] })
+  values = sheet.recalculate()
+  expect values["d"] == 9223372036854775803 and values["e"] == 9223372036854775807
+}
+
+test "a cell that reads one that's out of range is too, even if its own total would fit" {
+  var sheet = Sheet { order: topo_order.new<Text>() }
+  sheet.set("a", Formula { number: Int.min_value() })
+  sheet.set("b", Formula { number: -1, inputs: ["a"] })
+  sheet.set("c", Formula { number: 5, inputs: ["b"] })
+  expect printed(sheet) == "a = -9223372036854775808, b = out of range, c = out of range"
+}
+
+test "small numbers can add up to a cell that's out of range" {
+  var sheet = Sheet { order: topo_order.new<Text>() }
+  for n in 0..64 {
+    sheet.set("c{n}", Formula { number: 1, inputs: List.filled_by(n, i => "c{i}") })
+  }
+
+  in_range = List.filled_by(63, n => "c{n} = {1 << n}").join(", ")
+  expect printed(sheet) == "{in_range}, c63 = out of range"
+}
