@@ -1,3 +1,4 @@
+import big
 import system { FakeLog, FakeStdout }
 
 test "a circular formula is refused, and the others are worked out" {
@@ -32,22 +33,30 @@ test "a refused formula doesn't disturb the order" {
 type Cell = a | b | c | d | e
 type Inputs = List<Cell> where it.size <= 3
 
-// Works out a cell with no order, or returns none if that leads back to a cell that's waiting.
-fn evaluate(formulas: Map<Text, Formula>, cell: Text, waiting: [Text]) -> Int? {
-  if waiting.has(cell) { return none }
-  formula = formulas.get(cell) else return 0
-  var value = formula.number
-  for input in formula.inputs { value += try evaluate(formulas, input, waiting + [cell]) }
-  value
+// Says whether a cell's inputs lead back to it, or to a cell that's waiting for it.
+fn is_circular(formulas: Map<Text, Formula>, cell: Text, waiting: [Text]) -> Bool {
+  if waiting.has(cell) { return true }
+  formula = formulas.get(cell) else return false
+  formula.inputs.any(input => is_circular(formulas, input, waiting + [cell]))
 }
 
-test "a sheet shows just the cells that its accepted formulas name" (edits: List<(Cell, Inputs)>) {
+// Works out a cell with no order, in numbers of any size. It returns none if it's out of range.
+fn evaluate(formulas: Map<Text, Formula>, cell: Text) -> Int? {
+  formula = formulas.get(cell) else return 0
+  var total = big.Integer.from_int(formula.number)
+  for input in formula.inputs { total = total.add_int(try evaluate(formulas, input)) }
+  total.to_int()
+}
+
+test "a sheet shows just the cells that its accepted formulas name, each exact or out of range" (
+  edits: List<(Cell, Int, Inputs)>,
+) {
   var sheet = Sheet { order: topo_order.new<Text>() }, accepted = Map<Text, Formula>()
-  for number, (cell, inputs) in edits {
+  for (cell, number, inputs) in edits {
     formula = Formula { number, inputs: inputs.map(input => "{input}") }
     var proposed = accepted
     proposed["{cell}"] = formula
-    if evaluate(proposed, "{cell}", []) is none {
+    if is_circular(proposed, "{cell}", []) {
       expect sheet.set("{cell}", formula) fails _
     } else {
       sheet.set("{cell}", formula)
@@ -57,7 +66,13 @@ test "a sheet shows just the cells that its accepted formulas name" (edits: List
     named = Set.of(accepted.keys() + accepted.values().flat_map(each => each.inputs))
     values = sheet.recalculate()
     expect Set.of(values.keys()) == named
-    for name, value in values { expect evaluate(accepted, name, []) == value }
+    for name, value in values { expect evaluate(accepted, name) == value }
+    shown = values.keys().map(name => match evaluate(accepted, name) {
+      some(total) => "{name} = {total}"
+      none => "{name} = out of range"
+    })
+
+    expect printed(sheet) == shown.join(", ")
   }
 }
 
