@@ -30,6 +30,7 @@
 13. Changing a formula in the sample takes no longer, on average, because many other cells read one
     of its old or new inputs, blank or not. Refusing a circular one can, if the search for its cycle
     has to go through that input, as README.md's costs say of any node with many edges.
+14. No number in a formula stops the sample, and it never shows a wrong value.
 
 ## Other rules
 - `UnknownNode` holds the value that was passed. If both nodes are unknown, it holds the first.
@@ -41,3 +42,6 @@
 - A batch of one change gives the same answer and order as the single call. A longer one may give
   another order than its single calls would.
 - In the sample, a cell that was never set counts as 0, and is shown just while a formula reads it.
+- A cell is out of range if its exact total doesn't fit an Int, or if it reads a cell that's out of
+  range. Its formula is still accepted, and it prints as `b = out of range` until that's mended.
+  Every other cell has its exact total, whatever the order of its inputs.

@@ -4,6 +4,17 @@ import topo_order { Change, TopoOrder }
 
 data Formula { number: Int = 0, inputs: List<Text> = [] }
 
+// Each cell's value, or none if it's out of range.
+type Values = Map<Text, Int?>
+
+// Returns none if the exact total doesn't fit an Int, or if an input is out of range.
+fn Formula.value(self, values: Values) -> Int? {
+  // No list has enough Ints to overflow an i128, so only the end result has to fit.
+  var total = i128(@number)
+  for input in @inputs { total += try values[input] }
+  Int.of(total)
+}
+
 // An edge goes from each of a formula's inputs to the cell that holds it.
 type Sheet { formulas: Map<Text, Formula> = Map(), order: TopoOrder<Text, Text> }
 
@@ -27,11 +38,11 @@ fn Sheet.forget_unused(edit self, cells: [Text]) {
 }
 
 // One pass is enough, since a cell's inputs all come before it.
-fn Sheet.recalculate(self) -> Map<Text, Int> {
-  var values = Map<Text, Int>()
+fn Sheet.recalculate(self) -> Values {
+  var values = Values()
   for cell in @order.nodes() {
     formula = @formulas.get(cell) else Formula {}
-    value = formula.number + formula.inputs.sum(input => values[input])
+    value = formula.value(values)
     values[cell] = value
   }
 
@@ -39,7 +50,12 @@ fn Sheet.recalculate(self) -> Map<Text, Int> {
 }
 
 fn Sheet.print(self) {
-  Console.print(@recalculate().map((cell, value) => "{cell} = {value}").join(", "))
+  cells = @recalculate().map((cell, value) => match value {
+    some(number) => "{cell} = {number}"
+    none => "{cell} = out of range"
+  })
+
+  Console.print(cells.join(", "))
 }
 
 fn main() {
