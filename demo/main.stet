@@ -9,11 +9,20 @@ type Values = Map<Text, Int?>
 
 // Returns none if the exact total doesn't fit an Int, or if an input is out of range.
 fn Formula.value(self, values: Values) -> Int? {
+  spec has_inputs = every input in @inputs { values.get(input) is some(some(_)) }
+  spec exact = @number + @inputs.sum(input => (values.get(input) else none) else 0)
+
+  claim never panics except [input_comes_later]
+  claim (result is not none) == (has_inputs and Int.min_value() <= exact <= Int.max_value())
+  claim if result is some(value) { value == exact }
+
   // No list has enough Ints to overflow an i128, so only the end result has to fit.
   var total = i128(@number)
-  for input in @inputs { total += try values[input] }
+  for input in @inputs { total += try (values.get(input) else input_comes_later()) }
   Int.of(total)
 }
+
+fn input_comes_later() -> never { panic("a cell's inputs are worked out before it") }
 
 // An edge goes from each of a formula's inputs to the cell that holds it.
 type Sheet { formulas: Map<Text, Formula> = Map(), order: TopoOrder<Text, Text> }
