@@ -1,11 +1,5 @@
 # Notes
 
-## Open questions
-- What should a rename do if another node already has the new value's key? The ticket doesn't say.
-  It fails with `KeyTaken`, which holds the new value, and changes nothing. Replacing the other node
-  would lose it and its edges (rule 4), and merging the two would change the renamed node's edges
-  (rule 11) and could close a cycle. To replace it, remove it first.
-
 ## What must always hold
 1. Every edge points forward: nothing is listed before something that it depends on.
 2. An edge is refused if it would close a cycle, even from a node to itself, and for no other reason.
@@ -31,9 +25,12 @@
     of its old or new inputs, blank or not. Refusing a circular one can, if the search for its cycle
     has to go through that input, as README.md's costs say of any node with many edges.
 14. No number in a formula stops the sample, and it never shows a wrong value.
+15. A rename never replaces another node, or merges with one.
 
 ## Other rules
 - `UnknownNode` holds the value that was passed. If both nodes are unknown, it holds the first.
+- A rename to another node's key fails with `KeyTaken`, which holds the new value, and changes
+  nothing.
 - Renaming an unknown node fails with `UnknownNode`, even if the new value's key is taken too.
 - A node from `add_node` goes last. So does a new end of an edge, except that a new source goes
   first if its target is already there. In a batch, that's judged at the edge's place in the list.

@@ -63,6 +63,13 @@ test "a node can't take another's key until that one is removed" {
   expect edges_of(order) == [("dig", "ROOF"), ("ROOF", "frame")]
 }
 
+test "a rename never merges an edge's ends, and an unknown node is reported before a taken key" {
+  var order = order_of([], [("Dig", "Pour")])
+  expect order.rename_node("dig", "POUR") fails KeyTaken { node: "POUR" }
+  expect order.rename_node("x", "pour") fails UnknownNode { node: "x" }
+  expect order.nodes() == ["Dig", "Pour"] and edges_of(order) == [("Dig", "Pour")]
+}
+
 test "a batch finds a renamed node by its new key, and takes the old one for a new node" {
   var order = order_of([], [("a", "b")])
   order.rename_node("a", "x")
