@@ -10,7 +10,7 @@ type Values = Map<Text, Int?>
 // Returns none if the exact total doesn't fit an Int, or if an input is out of range.
 fn Formula.value(self, values: Values) -> Int? {
   spec has_inputs = every input in @inputs { values.get(input) is some(some(_)) }
-  spec exact = @number + @inputs.sum(input => (values.get(input) else none) else 0)
+  spec exact = exact_total(@number, @inputs, values)
 
   claim never panics except [input_comes_later]
   claim (result is not none) == (has_inputs and Int.min_value() <= exact <= Int.max_value())
@@ -18,8 +18,18 @@ fn Formula.value(self, values: Values) -> Int? {
 
   // No list has enough Ints to overflow an i128, so only the end result has to fit.
   var total = i128(@number)
-  for input in @inputs { total += try (values.get(input) else input_comes_later()) }
+  for at, input in @inputs {
+    invariant total == exact_total(@number, @inputs[..at], values)
+
+    total += try (values.get(input) else input_comes_later())
+  }
+
   Int.of(total)
+}
+
+// This is only for the claims, and has no limit. They don't use it if an input has no value.
+spec fn exact_total(number: Int, inputs: [Text], values: Values) -> Int {
+  number + inputs.sum(input => if values.get(input) is some(some(value)) { value } else { 0 })
 }
 
 fn input_comes_later() -> never { panic("a cell's inputs are worked out before it") }
