@@ -42,7 +42,8 @@ fn main() {
 }
 ```
 
-demo/main.stet is a small spreadsheet to start from.
+demo/main.stet is a small spreadsheet to start from. A cell whose total doesn't fit an Int prints as
+`b = out of range`, and so does any cell that reads it.
 
 ## Loading a saved graph
 `apply` makes a batch of changes in one call. It's the fast way to load, since the nodes and edges
@@ -169,7 +170,8 @@ million times took 65 ms. test/large.stet has these jobs.
 
 ## What's proved
 - Every edge points forward. `nodes` lists each node once, in the order that `comes_before` reports,
-  and `successors` and `predecessors` list exactly a node's neighbors.
+  and `successors` and `predecessors` list exactly a node's neighbors. `has_successors` is true
+  exactly when an edge leaves the node.
 - `add_edge` refuses an edge exactly when it would close a cycle. The refusal changes nothing, and
   its cycle is the proposed edge followed by existing ones.
 - The four calls that add or remove change just the nodes and edges that the table above says. A new
@@ -202,12 +204,20 @@ these rules, and panics if one is broken. It's proved that the check lets no bad
 - New nodes go where the single calls put them, and a node that isn't between the ends of a backward
   edge keeps its place relative to every other.
 
+In the sample spreadsheet, adding up one formula never overflows. Given its inputs' values, it gets
+the exact total, or no value just when that total or an input is out of range. That the sheet works
+out the inputs first, and prints what it got, is only tested.
+
 ## Where the proofs stop
 - They're checked for the node types and key functions that this project uses: every call for Int,
   and most also for Text and for a record with a key function. If your own key function panics, so
   does the call. They don't cover running out of memory.
 - Your own claims can build on these, but `stet prove` may reject them if your key function can
   panic, even by overflowing. So make a key such as `(row, column)`, and not `row * 1000 + column`.
+- Once your program has claims, its first release proves parts of this package again for your types,
+  which takes from several seconds (as for the sample's claims) to a few minutes, and later ones
+  are quick. It hasn't hung: two short claims about an edge and a batch took 32 s, against under a
+  second with none, and with a key that can overflow, the rejection took 2 minutes 39 s.
 - They trust `has_node` and `has_edge` to say what's in the graph.
 - They don't say how long a call takes. They only limit which nodes `add_edge` visits, meaning those
   whose edges it gets by `visit` in graph/search.stet. All other work is only limited by tests.
@@ -230,6 +240,10 @@ Code that's under `must not panic` can't use this package. It can't call `add_no
 - Apart from `nodes`, a whole call does about the same work in a larger graph, on average, given the
   same nodes and edges around it. test/work.sh counts the work of sample calls at two sizes.
 - Memory depends on how large the graph gets, and not on how long it's edited (test/memory.sh).
+- The sample spreadsheet shows just the cells that its formulas name, each with its exact total or
+  as out of range. demo/main.tests checks that against sums of any size.
+- Changing one of its formulas takes about the same work, however many other cells read the inputs
+  (test/work.sh). Refusing one still pays for the edges of each cell that the search goes through.
 - A failure prints a readable message.
 - A program whose key function can panic may still import the package (test/importer.sh).
 
