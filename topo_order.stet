@@ -114,7 +114,10 @@ pub fn TopoOrder.has_successors(self, node: Node) -> Bool {
   claim never panics
   claim result == any a: Node { @has_edge(node, a) }
 
-  @table.slot_of(node) is some(slot) and not @graph.successors[slot].is_empty()
+  slot = @table.slot_of(node) else return false
+  prove every next in @graph.successors[slot] { @has_edge(node, @table.node_at(next)) }
+
+  not @graph.successors[slot].is_empty()
 }
 
 // Says whether a is earlier than b in the current order, which it may be with no path between them.
