@@ -42,8 +42,10 @@ fn main() {
 }
 ```
 
-demo/main.stet is a small spreadsheet to start from. A cell whose total doesn't fit an Int prints as
-`b = out of range`, and so does any cell that reads it.
+demo/main.stet is a small spreadsheet to start from. A cell that was never set counts as 0, and is
+shown just while a formula reads it. A cell is out of range if its exact total doesn't fit an Int,
+or if it reads a cell that's out of range. Its formula is still accepted, and it prints as
+`b = out of range` until that's mended.
 
 ## Loading a saved graph
 `apply` makes a batch of changes in one call. It's the fast way to load, since the nodes and edges
@@ -148,7 +150,8 @@ they were made in turn and no edge was refused. So it may close a cycle and brea
 `Cycle` begins with an edge that it adds, and goes back by a shortest way in the end result.
 
 New nodes go where the single calls put them. If that leaves edges pointing backward, only nodes
-between the ends of those edges move.
+between the ends of those edges move. A batch of one change gives the same answer and order as the
+single call, but a longer one may give another order than its single calls would.
 
 ## Costs
 The lists are sorted when you ask for them, and `remove_node` visits the node's edges. A backward
