@@ -1,9 +1,4 @@
-fn order_of(nodes: [Text], edges: [(Text, Text)]) -> TopoOrder<Text, Text> {
-  var order = new<Text>()
-  for node in nodes { order.add_node(node) }
-  for (from, to) in edges { order.add_edge(from, to) }
-  order
-}
+import ./tests/samples { order_of }
 
 test "nodes are listed as they were added, and only once" {
   var order = new<Text>()

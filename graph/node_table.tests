@@ -1,4 +1,4 @@
-fn lower(name: Text) -> Text { name.lower_ascii() }
+import /tests/samples { lower }
 
 test "a node is found by its key, and comes back as it was stored" {
   var table = NodeTable<Text, Text>.new(lower)

@@ -1,19 +1,7 @@
 // Examples of a batch, as an importer would write them.
 
-import topo_order { Change, Cycle, TopoOrder }
-
-type Order = TopoOrder<Text, Text>
-
-fn order_of(nodes: [Text], edges: [(Text, Text)]) -> Order {
-  var order = topo_order.new<Text>()
-  for node in nodes { order.add_node(node) }
-  for (from, to) in edges { order.add_edge(from, to) }
-  order
-}
-
-fn edges_of(order: Order) -> List<(Text, Text)> {
-  order.nodes().flat_map(from => order.successors(from).map(to => (from, to)))
-}
+import topo_order { Change, Cycle }
+import ./samples { caseless_order_of, edges_of, order_of }
 
 test "a refused batch changes nothing, not even the order" {
   var order = order_of(["a", "b", "c"], [("a", "c")])
@@ -51,19 +39,14 @@ test "new nodes go where the single calls put them, and a batch with nothing to 
   expect order.nodes() == ["c", "a", "b", "z"]
 }
 
-fn lower(name: Text) -> Text { name.lower_ascii() }
-
 test "a node that's removed and added again is a new node" {
-  var order = topo_order.keyed_by(lower)
-  order.add_edge("A", "B")
-  order.add_edge("B", "C")
+  var order = caseless_order_of([], [("A", "B"), ("B", "C")])
   expect order.apply([:remove_node("b"), :add_node("b"), :add_edge("c", "b"), :add_node("a")])
   expect order.nodes() == ["A", "C", "b"] and edges_of(order) == [("C", "b")]
 }
 
 test "a cycle holds the values that would have been stored" {
-  var order = topo_order.keyed_by(lower)
-  order.add_edge("A", "B")
+  var order = caseless_order_of([], [("A", "B")])
   expect order.apply([:remove_node("b"), :add_edge("a", "b"), :add_edge("B", "a")]) fails Cycle {
     nodes: ["b", "A", "b"],
   }

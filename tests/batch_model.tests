@@ -4,14 +4,9 @@
 
 import random
 import topo_order { Change, TopoOrder }
+import ./plain_graph { Edge, Node, distance, name_of }
 
-// Only the name counts for lookup. Each change gets its own serial numbers, so the tests can tell
-// which value the order has stored.
-data Node { name: Int, serial: Int }
 type Order = TopoOrder<Node, Int>
-type Edge = (Int, Int)
-
-fn name_of(node: Node) -> Int { node.name }
 
 type Model { nodes: List<Node>, edges: List<Edge> }
 
@@ -47,19 +42,6 @@ fn Model.make(edit self, change: Change<Node>) -> Bool {
   self != before
 }
 
-// Returns the fewest edges that lead from one node to another.
-fn Model.distance(self, from: Int, to: Int) -> Int? {
-  var reached = Set.of([from]), steps = 0
-  while not reached.has(to) {
-    next = @edges.filter(((a, b)) => reached.has(a) and not reached.has(b))
-    if next.is_empty() { return none }
-    for (_, b) in next { reached.add(b) }
-    steps += 1
-  }
-
-  steps
-}
-
 // Says whether a place is between the ends of some backward edge.
 fn Model.may_move(self, at: Int) -> Bool {
   @edges.any(((a, b)) => @place(a) is some(high) and @place(b) is some(low) and low <= at <= high)
@@ -70,7 +52,7 @@ fn expect_cycle(model: Model, changes: [Change<Node>], nodes: [Node]) {
   expect nodes.all(node => model.nodes.has(node)) and names.first() == names.last()
   expect changes.any(change => change is :add_edge(a, b) and [a.name, b.name] == names[..2])
   for at in 1..names.size { expect model.edges.has((names[at - 1], names[at])) }
-  expect model.distance(names[1], names[0]) == names.size - 2
+  expect distance(model.edges, names[1], names[0]) == names.size - 2
 }
 
 fn apply(edit order: Order, changes: [Change<Node>]) {

@@ -3,13 +3,9 @@
 
 import random
 import topo_order { KeyTaken, TopoOrder, UnknownNode }
+import ./plain_graph { Edge, Node, distance, name_of }
 
-// Only the name counts for lookup. No two edits are given the same serial number, so the tests can
-// tell which value the order has stored.
-data Node { name: Int, serial: Int }
 type Order = TopoOrder<Node, Int>
-
-fn name_of(node: Node) -> Int { node.name }
 
 // Returns a value that names a node, and that was never stored.
 fn alias(name: Int) -> Node { Node { name, serial: 0 } }
@@ -26,7 +22,7 @@ type Step =
   | add_edge(Name, Name)
   | remove_edge(Name, Name)
 
-type Model { nodes: Map<Int, Node> = Map(), edges: List<(Int, Int)> = [], serial: Int = 0 }
+type Model { nodes: Map<Int, Node> = Map(), edges: List<Edge> = [], serial: Int = 0 }
 
 fn Model.fresh_value(edit self, name: Int) -> Node {
   @serial += 1
@@ -36,19 +32,6 @@ fn Model.fresh_value(edit self, name: Int) -> Node {
 // Adding a node never replaces the value that has its name.
 fn Model.add(edit self, node: Node) {
   if not @nodes.has(node.name) { @nodes[node.name] = node }
-}
-
-// Returns the fewest edges that lead from one node to another.
-fn Model.distance(self, from: Int, to: Int) -> Int? {
-  var reached = Set.of([from]), steps = 0
-  while not reached.has(to) {
-    next = @edges.filter(((a, b)) => reached.has(a) and not reached.has(b))
-    if next.is_empty() { return none }
-    for (_, b) in next { reached.add(b) }
-    steps += 1
-  }
-
-  steps
 }
 
 fn add_node(edit order: Order, edit model: Model, name: Int) {
@@ -100,7 +83,7 @@ fn remove_edge(edit order: Order, edit model: Model, from: Int, to: Int) {
 
 fn add_edge(edit order: Order, edit model: Model, from: Int, to: Int) {
   before = names_in(order)
-  way_back = model.distance(to, from)
+  way_back = distance(model.edges, to, from)
   source = model.fresh_value(from)
   target = model.fresh_value(to)
   is_new = order.add_edge(source, target) catch cycle {
@@ -120,7 +103,8 @@ fn add_edge(edit order: Order, edit model: Model, from: Int, to: Int) {
   if before.find(to) is some(low) and before.find(from) is some(high) and low < high {
     // A node may only move if it's between the two ends, and is tied to one of them.
     for at, name in before {
-      is_tied = model.distance(name, from) is not none or model.distance(to, name) is not none
+      is_tied =
+        distance(model.edges, name, from) is not none or distance(model.edges, to, name) is not none
       expect after[at] == name or (low <= at <= high and is_tied)
     }
   } else {

@@ -1,25 +1,10 @@
 // Examples of a rename, as an importer would write them.
 
-import topo_order { Cycle, KeyTaken, TopoOrder, UnknownNode }
-
-type Order = TopoOrder<Text, Text>
-
-fn lower(name: Text) -> Text { name.lower_ascii() }
-
-// Its keys ignore case.
-fn order_of(nodes: [Text], edges: [(Text, Text)]) -> Order {
-  var order = topo_order.keyed_by(lower)
-  for node in nodes { order.add_node(node) }
-  for (from, to) in edges { order.add_edge(from, to) }
-  order
-}
-
-fn edges_of(order: Order) -> List<(Text, Text)> {
-  order.nodes().flat_map(from => order.successors(from).map(to => (from, to)))
-}
+import topo_order { Cycle, KeyTaken, UnknownNode }
+import ./samples { Order, caseless_order_of, edges_of }
 
 fn house() -> Order {
-  order_of(["dig", "pour", "frame", "roof"], [("dig", "pour"), ("pour", "frame")])
+  caseless_order_of(["dig", "pour", "frame", "roof"], [("dig", "pour"), ("pour", "frame")])
 }
 
 test "a renamed node keeps its place and its edges" {
@@ -40,14 +25,14 @@ test "a cycle holds the new value, and the old key is free for a new node" {
 }
 
 test "a new value with the same key only changes what's stored" {
-  var order = order_of([], [("Dig", "Pour")])
+  var order = caseless_order_of([], [("Dig", "Pour")])
   order.rename_node("dig", "DIG")
   expect order.nodes() == ["DIG", "Pour"] and order.predecessors("pour") == ["DIG"]
   expect not order.add_node("dig") and order.nodes() == ["DIG", "Pour"]
 }
 
 test "an unknown node can't be renamed, whatever the new value is" {
-  var order = order_of(["a", "b"], [])
+  var order = caseless_order_of(["a", "b"], [])
   expect order.rename_node("x", each("y", "x", "X", "b")) fails UnknownNode { node: "x" }
   expect order.nodes() == ["a", "b"] and not order.has_node("x") and not order.has_node("y")
 }
@@ -64,14 +49,14 @@ test "a node can't take another's key until that one is removed" {
 }
 
 test "a rename never merges an edge's ends, and an unknown node is reported before a taken key" {
-  var order = order_of([], [("Dig", "Pour")])
+  var order = caseless_order_of([], [("Dig", "Pour")])
   expect order.rename_node("dig", "POUR") fails KeyTaken { node: "POUR" }
   expect order.rename_node("x", "pour") fails UnknownNode { node: "x" }
   expect order.nodes() == ["Dig", "Pour"] and edges_of(order) == [("Dig", "Pour")]
 }
 
 test "a batch finds a renamed node by its new key, and takes the old one for a new node" {
-  var order = order_of([], [("a", "b")])
+  var order = caseless_order_of([], [("a", "b")])
   order.rename_node("a", "x")
   expect order.apply([:add_edge("b", "a"), :remove_node("x")])
   expect order.nodes() == ["b", "a"] and edges_of(order) == [("b", "a")]
