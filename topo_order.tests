@@ -1,4 +1,4 @@
-import ./tests/samples { order_of }
+import ./tests/samples { edges_of, order_of }
 
 test "nodes are listed as they were added, and only once" {
   var order = new<Text>()
@@ -27,6 +27,24 @@ test "a refusal names the cycle, and changes nothing" {
   expect order.add_edge("b", "b") fails Cycle { nodes: ["b", "b"] }
   expect order.add_edge("new", "new") fails Cycle { nodes: ["new", "new"] }
   expect order == before
+}
+
+test "a refusal names the shortest cycle among the edges that are there now" {
+  var order = order_of([], [("a", "b"), ("b", "c"), ("a", "c")])
+  expect order.add_edge("c", "a") fails Cycle { nodes: ["c", "a", "c"] }
+  order.remove_edge("a", "c")
+  expect order.add_edge("c", "a") fails Cycle { nodes: ["c", "a", "b", "c"] }
+  expect order.nodes() == ["a", "b", "c"]
+}
+
+test "editing a copy leaves the original as it was" {
+  original = order_of([], [("a", "b")])
+  var edited = copy original
+  edited.remove_edge("a", "b")
+  edited.add_edge("b", "a")
+  edited.rename_node("a", "x")
+  expect edited.nodes() == ["b", "x"]
+  expect original.nodes() == ["a", "b"] and edges_of(original) == [("a", "b")]
 }
 
 test "only nodes that are in the order can be compared" {

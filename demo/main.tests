@@ -100,6 +100,26 @@ fn printed(sheet: Sheet) -> Text {
   stdout.out.utf8_lossy().trim()
 }
 
+test "an input that's read twice counts twice, and a blank one goes with its formula" {
+  var sheet = Sheet { order: topo_order.new<Text>() }
+  sheet.set("a", Formula { number: 4 })
+  sheet.set("b", Formula { number: 1, inputs: ["a", "a"] })
+  expect printed(sheet) == "a = 4, b = 9"
+  sheet.set("b", Formula { inputs: ["x", "x"] })
+  expect printed(sheet) == "x = 0, a = 4, b = 0"
+  sheet.set("b", Formula { number: 2 })
+  expect printed(sheet) == "a = 4, b = 2"
+}
+
+test "an input that's no longer read stays if it was set, even to 0" {
+  var sheet = Sheet { order: topo_order.new<Text>() }
+  sheet.set("b", Formula { number: 1, inputs: ["x", "y"] })
+  sheet.set("x", Formula { number: 0 })
+  expect printed(sheet) == "y = 0, x = 0, b = 1"
+  sheet.set("b", Formula { number: 5 })
+  expect printed(sheet) == "x = 0, b = 5"
+}
+
 test "a sum that's too large only affects its own cell and its readers, until it's mended" {
   var sheet = Sheet { order: topo_order.new<Text>() }
   sheet.set("a", Formula { number: Int.max_value() })

@@ -18,6 +18,18 @@ test "a cycle that's closed and broken again does no harm" {
   expect order.nodes() == ["b", "a"] and edges_of(order) == [("b", "a")]
 }
 
+test "removing a node breaks a cycle that the batch closed" {
+  var order = order_of([], [("a", "b"), ("b", "c")])
+  expect order.apply([:add_edge("c", "a"), :remove_node("b")])
+  expect order.nodes() == ["c", "a"] and edges_of(order) == [("c", "a")]
+}
+
+test "a node that's added and removed again leaves no edge, though the batch returns true" {
+  var order = order_of([], [("a", "b")])
+  expect order.apply([:add_node("x"), :add_edge("x", "a"), :remove_node("x")])
+  expect order.nodes() == ["a", "b"] and order.predecessors("a") == []
+}
+
 test "only the backward edges that are left move anything" {
   var order = order_of(["p", "a", "b", "c", "m", "d", "e"], [])
   expect order.apply([

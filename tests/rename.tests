@@ -61,3 +61,24 @@ test "a batch finds a renamed node by its new key, and takes the old one for a n
   expect order.apply([:add_edge("b", "a"), :remove_node("x")])
   expect order.nodes() == ["b", "a"] and edges_of(order) == [("b", "a")]
 }
+
+test "two nodes that swap names keep their own places and edges" {
+  var order = caseless_order_of([], [("a", "b"), ("b", "c")])
+  order.rename_node("a", "t")
+  order.rename_node("c", "a")
+  order.rename_node("t", "c")
+  expect order.nodes() == ["c", "b", "a"]
+  expect order.add_edge("a", "c") fails Cycle { nodes: ["a", "c", "b", "a"] }
+  expect order.add_edge("c", "a") and order.nodes() == ["c", "b", "a"]
+}
+
+test "a batch's cycle holds a renamed node's new value, and its refusal leaves no successor" {
+  var order = caseless_order_of([], [("Dig", "Pour")])
+  order.rename_node("dig", "Trench")
+  expect order.has_successors("trench") and not order.has_successors("dig")
+  expect order.apply([:add_edge("pour", "roof"), :add_edge("roof", "trench")]) fails Cycle {
+    nodes: ["roof", "Trench", "Pour", "roof"],
+  }
+
+  expect not order.has_successors("pour") and not order.has_node("roof")
+}
