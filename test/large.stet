@@ -122,29 +122,35 @@ fn saved_plan(size: Int) {
   }
 }
 
-fn refused_formula(size: Int) {
+fn chain_of(size: Int) -> TopoOrder<Int, Int> {
   var order = topo_order.new<Int>()
   for n in 1..size { order.add_edge(n - 1, n) }
+  order
+}
+
+fn refused_batches(edit chain: TopoOrder<Int, Int>, size: Int) {
   mid = size / 2
   timed(
     "refuse a small batch in a chain of {size}, 10,000 times",
     () => for _ in 0..10_000 {
-      cycle = refusal(edit order, [:add_node(-1), :add_edge(mid + 1, mid)])
+      cycle = refusal(edit chain, [:add_node(-1), :add_edge(mid + 1, mid)])
       check(cycle == [mid + 1, mid, mid + 1], "the cycle is the short one")
     },
   )
 
-  check(order.nodes() == List.filled_by(size, n => n), "the chain is as it was")
+  check(chain.nodes() == List.filled_by(size, n => n), "the chain is as it was")
   timed("refuse a batch by a cycle through all of it", () => {
     check(
-      refusal(edit order, [:add_edge(size - 1, 0)]).size == size + 1,
+      refusal(edit chain, [:add_edge(size - 1, 0)]).size == size + 1,
       "the cycle has every node",
     )
   })
+}
 
-  order.add_node(size)
-  timed("move all of it by a batch", () => _ = order.apply([:add_edge(size, 0)]))
-  check(order.nodes() == [size] + List.filled_by(size, n => n), "the new node is first")
+fn accepted_batch(edit chain: TopoOrder<Int, Int>, size: Int) {
+  chain.add_node(size)
+  timed("move all of it by a batch", () => _ = chain.apply([:add_edge(size, 0)]))
+  check(chain.nodes() == [size] + List.filled_by(size, n => n), "the new node is first")
 }
 
 // Returns the cycle for which a batch is refused.
@@ -167,5 +173,9 @@ fn main() {
   random_edges(size / 100, size / 20)
   reversed_chain(size)
   saved_plan(size / 2)
-  refused_formula(5 * size)
+
+  // These share a chain, so the second also checks that the refusals left it as it was.
+  var chain = chain_of(5 * size)
+  refused_batches(edit chain, 5 * size)
+  accepted_batch(edit chain, 5 * size)
 }
