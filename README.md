@@ -251,3 +251,10 @@ Code that's under `must not panic` can't use this package. It can't call `add_no
 - A program whose key function can panic may still import the package (test/importer.sh).
 
 test/large.stet checks the answers on large graphs. The times that it prints aren't judged.
+
+## Working on the package
+`stet test` runs every .tests file. One that lies beside a module tests that module from the inside.
+Those in tests/ see only what an importer does, and hold examples, slow models and shared helpers.
+
+test/ is different: it holds scripts, which only run with `stet test --scripts`. They try large
+graphs, count work and memory, and add the package to a new program.
