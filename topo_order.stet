@@ -6,7 +6,8 @@ pub module
 // Nothing in this package uses `proved require` or a `must` line. Either would make every program
 // that imports it repeat these proofs for its own key function, and be rejected if that can panic.
 
-part graph/batch, graph/batch_lemmas, graph/order_lemmas
+part order/edge_lemmas
+part order/batch, order/batch_lemmas, order/commit, order/commit_lemmas
 
 import ./graph/arrange { Circular, arrange }
 import ./graph/dag { Blocked, Dag, End, out_of_ranks }

@@ -1,0 +1,135 @@
+// The terms and facts that the proofs in batch.stet need.
+
+part of topo_order
+
+spec fn Batch.has_node(self, order: TopoOrder<Node, Id>, node: Node) -> Bool {
+  @vertex_of(order, node) is not none
+}
+
+spec fn Batch.has_edge(self, order: TopoOrder<Node, Id>, from: Node, to: Node) -> Bool {
+  @vertex_of(order, from) is some(source)
+    and @vertex_of(order, to) is some(target)
+    and @draft.has_edge(order.graph, source, target)
+}
+
+spec fn Batch.holds(self, order: TopoOrder<Node, Id>, node: Node) -> Bool {
+  vertex = @vertex_of(order, node) else return false
+  at = vertex - order.graph.ranks.size
+  if at < 0 { order.holds(node) } else { at < @new_nodes.size and identical(@new_nodes[at], node) }
+}
+
+spec fn Batch.precedes(self, order: TopoOrder<Node, Id>, a: Node, b: Node) -> Bool {
+  @vertex_of(order, a) is some(i)
+    and @vertex_of(order, b) is some(j)
+    and @draft.precedes(order.graph, i, j)
+}
+
+// The node is between the ends of a backward edge.
+spec fn Batch.may_move(self, order: TopoOrder<Node, Id>, node: Node) -> Bool {
+  @vertex_of(order, node) is some(vertex) and any edge in @draft.added {
+    @draft.keeps(edge.0, edge.1) and @draft.spans(order.graph, edge, vertex)
+  }
+}
+
+// The vertex was in the order, or the batch added it. It may have been dropped since.
+spec fn Batch.knows(self, order: TopoOrder<Node, Id>, vertex: Size) -> Bool {
+  order.table.is_used(vertex) or 0 <= vertex - order.graph.ranks.size < @new_nodes.size
+}
+
+spec fn Batch.has_vertex(self, order: TopoOrder<Node, Id>, vertex: Size) -> Bool {
+  @knows(order, vertex) and not @draft.dropped.has(vertex)
+}
+
+// Each node has its own vertex, and the draft names no other vertices.
+spec fn Batch.fits(self, order: TopoOrder<Node, Id>) -> Bool {
+  first_new = order.graph.ranks.size
+  @new_nodes.size == @draft.ends.size
+    and (every key, vertex in @new_vertices {
+      0 <= vertex - first_new < @new_nodes.size
+        and order.table.key(@new_nodes[vertex - first_new]) == key
+    })
+    and (every at, node in @new_nodes {
+      (@draft.dropped.has(first_new + at)
+          or @new_vertices.get(order.table.key(node)) == first_new + at)
+        and if order.table.slot_of(node) is some(slot) { @draft.dropped.has(slot) }
+    })
+    and (every vertex: Size {
+      if @draft.dropped.has(vertex) { @knows(order, vertex) }
+    })
+    and every a: Size, b: Size {
+      (if @draft.cut.has((a, b)) { order.graph.links(a, b) })
+        and if @draft.added.has((a, b)) { @knows(order, a) and @knows(order, b) }
+    }
+}
+
+// The batch has just what its changes would leave.
+spec fn Batch.is_faithful(self, order: TopoOrder<Node, Id>) -> Bool {
+  @fits(order)
+    and @has_its_nodes(order)
+    and @has_its_values(order)
+    and @has_its_edges(order)
+    and @has_its_order(order)
+    and @was_asked(order)
+}
+
+spec fn Batch.has_its_nodes(self, order: TopoOrder<Node, Id>) -> Bool {
+  every a: Node { @has_node(order, a) == order.would_have_node(@changes, a) }
+}
+
+spec fn Batch.has_its_values(self, order: TopoOrder<Node, Id>) -> Bool {
+  every a: Node { @holds(order, a) == order.would_hold(@changes, a) }
+}
+
+spec fn Batch.has_its_edges(self, order: TopoOrder<Node, Id>) -> Bool {
+  every a: Node, b: Node {
+    @has_edge(order, a, b) == order.would_have_edge(@changes, a, b)
+  }
+}
+
+spec fn Batch.has_its_order(self, order: TopoOrder<Node, Id>) -> Bool {
+  every a: Node, b: Node {
+    @precedes(order, a, b) == order.would_precede(@changes, a, b)
+  }
+}
+
+// One of the changes added each of the draft's new edges.
+spec fn Batch.was_asked(self, order: TopoOrder<Node, Id>) -> Bool {
+  every i: Size, j: Size {
+    if @draft.added.has((i, j)) and @draft.keeps(i, j) {
+      any change in @changes { @adds(order, change, i, j) }
+    }
+  }
+}
+
+spec fn Batch.adds(
+  self,
+  order: TopoOrder<Node, Id>,
+  change: Change<Node>,
+  i: Size,
+  j: Size,
+) -> Bool {
+  change is :add_edge(from, to) and @vertex_of(order, from) == i and @vertex_of(order, to) == j
+}
+
+// The change that added a backward edge names the two nodes that the order's term asks for.
+proof fn moves_are_allowed<Node: Owned + Copy, Id: Key + Owned + Copy>(
+  order: TopoOrder<Node, Id>,
+  changes: [Change<Node>],
+  batch: Batch<Node, Id>,
+) {
+  require batch.is_faithful(order), identical(batch.changes, changes)
+  claim every node: Node {
+    if batch.may_move(order, node) { order.may_move(changes, node) }
+  }
+
+  prove every change in changes {
+    every node: Node {
+      if change is :add_edge(from, to) {
+        batch.has_edge(order, from, to) == order.would_have_edge(changes, from, to)
+          and batch.precedes(order, to, from) == order.would_precede(changes, to, from)
+          and batch.precedes(order, node, to) == order.would_precede(changes, node, to)
+          and batch.precedes(order, from, node) == order.would_precede(changes, from, node)
+      }
+    }
+  }
+}
