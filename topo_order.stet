@@ -117,9 +117,8 @@ pub fn TopoOrder.has_successors(self, node: Node) -> Bool {
   claim result == any a: Node { @has_edge(node, a) }
 
   slot = @table.slot_of(node) else return false
-  prove every next in @graph.successors[slot] { @has_edge(node, @table.node_at(next)) }
-
-  not @graph.successors[slot].is_empty()
+  proof links_are_edges(self, node, slot)
+  @graph.has_successors(slot)
 }
 
 // Says whether a is earlier than b in the current order, which it may be with no path between them.
@@ -154,7 +153,7 @@ pub fn TopoOrder.successors(self, node: Node) -> List<Node> fails UnknownNode<No
     @is_in_order(result) and every a: Node { @has_edge(node, a) == @lists(result, a) }
   }
 
-  @in_order(@graph.successors[@known_slot(node)].keys())
+  @in_order(@graph.successors_of(@known_slot(node)))
 }
 
 // Lists, in order, the nodes that have an edge to this one.
@@ -167,7 +166,7 @@ pub fn TopoOrder.predecessors(self, node: Node) -> List<Node> fails UnknownNode<
     @is_in_order(result) and every a: Node { @has_edge(a, node) == @lists(result, a) }
   }
 
-  @in_order(@graph.sources_of(@known_slot(node)))
+  @in_order(@graph.predecessors_of(@known_slot(node)))
 }
 
 // Adds a node at the end of the order. If the same node is already there, it returns false, and

@@ -54,8 +54,23 @@ pub fn Dag.has_edge(self, from: Size, to: Size) -> Bool {
   @successors[from].has(to)
 }
 
+pub fn Dag.has_successors(self, vertex: Size) -> Bool {
+  require vertex < @ranks.size
+
+  not @successors[vertex].is_empty()
+}
+
+// Lists the vertices that this one has an edge to.
+pub fn Dag.successors_of(self, vertex: Size) -> List<Size> {
+  require vertex < @ranks.size
+  claim result.all_distinct(target => target)
+  claim every target: Size { result.has(target) == @links(vertex, target) }
+
+  @successors[vertex].keys()
+}
+
 // Lists the vertices that have an edge to this one.
-pub fn Dag.sources_of(self, vertex: Size) -> List<Size> {
+pub fn Dag.predecessors_of(self, vertex: Size) -> List<Size> {
   require vertex < @ranks.size
   claim result.all_distinct(source => source)
   claim every source: Size { result.has(source) == @links(source, vertex) }

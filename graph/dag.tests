@@ -17,6 +17,12 @@ test "a forward edge moves nothing, and is only added once" {
   expect dag.has_edge(0, 2) and not dag.has_edge(2, 0) and dag.order() == [0, 1, 2]
 }
 
+test "an edge is seen from both its ends" {
+  dag = dag_of(3, [(0, 1), (0, 2)])
+  expect dag.successors_of(0) == [1, 2] and dag.predecessors_of(2) == [0]
+  expect dag.has_successors(0) and not dag.has_successors(1)
+}
+
 test "a backward edge moves only what's tied to its ends and lies between them" {
   var dag = dag_of(7, [(0, 5), (1, 2), (2, 6), (4, 5)])
   expect dag.add_edge(5, 1)
@@ -44,5 +50,5 @@ test "edges are added together, in the order that was found for them" {
   var dag = dag_of(6, [(0, 1), (3, 5)])
   dag.add_edges([(4, 3), (0, 2), (3, 1)], [4, 3, 1])
   expect dag.order() == [0, 4, 2, 3, 1, 5]
-  expect dag.has_edge(4, 3) and dag.sources_of(1) == [0, 3]
+  expect dag.has_edge(4, 3) and dag.predecessors_of(1) == [0, 3]
 }

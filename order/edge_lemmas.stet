@@ -45,3 +45,18 @@ proof fn one_more_edge<Node: Owned + Copy, Id: Key + Owned + Copy>(
 
   claim now.has_edge(a, b) == (was.has_edge(a, b) or (now.is_same(a, from) and now.is_same(b, to)))
 }
+
+// Each link from a node's slot leads to a slot that's in use, and so to a node that it has an edge
+// to.
+proof fn links_are_edges<Node: Owned + Copy, Id: Key + Owned + Copy>(
+  order: TopoOrder<Node, Id>,
+  node: Node,
+  slot: Size,
+) {
+  require order.table.slot_of(node) == slot
+  claim order.graph.has_successors(slot) == any a: Node { order.has_edge(node, a) }
+
+  prove every next in order.graph.successors[slot] {
+    order.has_edge(node, order.table.node_at(next))
+  }
+}
