@@ -15,6 +15,7 @@ part order/batch, order/batch_lemmas, order/commit, order/commit_lemmas
 import ./graph/arrange { Circular, arrange }
 import ./graph/dag { Blocked, Dag, End, out_of_ranks }
 import ./graph/draft { Draft }
+import ./graph/edge { Edge }
 import ./graph/node_table { NodeTable }
 import ./graph/terms { is_spanned }
 

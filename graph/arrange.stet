@@ -7,7 +7,8 @@
 // quicker.
 
 import ./dag { Dag }
-import ./draft { Draft, Edge }
+import ./draft { Draft }
+import ./edge { Edge, is_backward }
 import ./layout { Layout }
 import ./stretch { Stretch, join, stretch_at }
 
@@ -32,8 +33,9 @@ pub fn arrange(dag: Dag, draft: Draft) -> List<Size> fails Circular {
       and draft.added.has((cycle[0], cycle[1]))
   }
 
+  // This uses the draft's ranks, so that a batch with no backward edge needn't build a layout.
   edges = draft.new_edges()
-  backward = edges.filter(((from, to)) => draft.rank(dag, from) >= draft.rank(dag, to))
+  backward = edges.filter(edge => is_backward(edge, vertex => draft.rank(dag, vertex)))
   if backward.is_empty() { return [] }
 
   var layout = Layout.new(dag, draft)

@@ -3,6 +3,7 @@
 
 part dag_lemmas
 
+import ./edge { Edge }
 import ./reorder { reorder, share_ranks }
 import ./search { search }
 import ./stretch { Stretch, join, stretch_at }
@@ -183,7 +184,7 @@ fn Dag.move_ahead(edit self, from: Size, to: Size) fails Blocked {
 
 // Adds edges with no search, given the vertices that have to trade ranks for them, in their new
 // order. That order isn't trusted: this panics if it breaks a rule.
-pub fn Dag.add_edges(edit self, edges: [(Size, Size)], movers: [Size]) {
+pub fn Dag.add_edges(edit self, edges: [Edge], movers: [Size]) {
   claim @ranks.size == old @ranks.size
   claim every a: Size, b: Size {
     @links(a, b) == ((old self).links(a, b) or edges.has((a, b)))
@@ -213,8 +214,10 @@ pub fn Dag.add_edges(edit self, edges: [(Size, Size)], movers: [Size]) {
   }
 }
 
-// Lists the parts of the order that lie between the ends of backward edges.
-fn Dag.stretches_of(self, edges: [(Size, Size)]) -> List<Stretch> {
+// Lists the parts of the order that lie between the ends of backward edges. This is part of the
+// check on arrange, so it doesn't share is_backward with it. Unlike that, it leaves out an edge
+// from a vertex to itself, which gives nothing a reason to move, and which its caller panics on.
+fn Dag.stretches_of(self, edges: [Edge]) -> List<Stretch> {
   claim every stretch in result {
     every rank: Int {
       if stretch.has(rank) { is_spanned(@ranks, edges, rank) }

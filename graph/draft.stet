@@ -2,8 +2,7 @@
 // has nothing to undo, and each change here takes a few hash lookups.
 
 import ./dag { Dag, End, out_of_ranks }
-
-pub type Edge = (Size, Size)
+import ./edge { Edge }
 
 // Every method has to be given the same graph. New vertices are numbered on from that graph's, and
 // no number is used twice, so the edges of a dropped vertex can stay here and just be ignored.

@@ -2,7 +2,8 @@
 // the real one. Its edges needn't point forward yet, and may form cycles.
 
 import ./dag { Dag }
-import ./draft { Draft, Edge }
+import ./draft { Draft }
+import ./edge { Edge, is_backward }
 import ./stretch { Stretch }
 
 pub type Layout {
@@ -40,8 +41,7 @@ pub fn Layout.new(dag: Dag, draft: Draft) -> Layout {
 
 pub fn Layout.rank(self, vertex: Size) -> Int { @moved.get(vertex) else @draft.rank(@dag, vertex) }
 
-// An edge from a vertex to itself counts as backward.
-pub fn Layout.is_backward(self, edge: Edge) -> Bool { @rank(edge.0) >= @rank(edge.1) }
+pub fn Layout.is_backward(self, edge: Edge) -> Bool { is_backward(edge, vertex => @rank(vertex)) }
 
 // Returns the ranks between a backward edge's ends.
 pub fn Layout.span(self, edge: Edge) -> Stretch {

@@ -3,6 +3,8 @@
 // The vertices are numbered from 0. For a vertex v, links[v] holds its neighbors in one direction,
 // and ranks[v] is its place in the order.
 
+import ./edge { Edge }
+
 // Every link leads to a vertex that exists.
 pub spec fn stay_in_range(links: [Set<Size>]) -> Bool {
   every vertex in 0..links.size {
@@ -72,7 +74,7 @@ pub spec fn moves_only_between(was: [Int], now: [Int], a: Size, b: Size) -> Bool
 }
 
 // The rank is between the ends of one of these edges, which points backward.
-pub spec fn is_spanned(ranks: [Int], edges: [(Size, Size)], rank: Int) -> Bool {
+pub spec fn is_spanned(ranks: [Int], edges: [Edge], rank: Int) -> Bool {
   any edge in edges {
     edge.0 < ranks.size
       and edge.1 < ranks.size

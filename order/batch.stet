@@ -194,7 +194,7 @@ fn Batch.remove_edge(edit self, order: TopoOrder<Node, Id>, from: Node, to: Node
 }
 
 // Returns the vertices of an edge's ends, and adds either one that's new, where add_edge puts it.
-fn Batch.add_ends(edit self, order: TopoOrder<Node, Id>, from: Node, to: Node) -> (Size, Size) {
+fn Batch.add_ends(edit self, order: TopoOrder<Node, Id>, from: Node, to: Node) -> Edge {
   spec was = old self
   spec is_valid = was.fits(order)
 

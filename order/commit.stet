@@ -115,7 +115,7 @@ fn TopoOrder.insert_new(edit self, batch: Batch<Node, Id>) -> Map<Size, Size> {
   slots
 }
 
-fn TopoOrder.in_slots(self, slots: Map<Size, Size>, edges: [(Size, Size)]) -> List<(Size, Size)> {
+fn TopoOrder.in_slots(self, slots: Map<Size, Size>, edges: [Edge]) -> List<Edge> {
   claim every edge in result { @table.is_used(edge.0) and @table.is_used(edge.1) }
   claim result.size == edges.size and every i, edge in edges {
     result[i] == (slot_in(slots, edge.0), slot_in(slots, edge.1))

@@ -144,8 +144,8 @@ proof fn edges_are_committed<Node: Owned + Copy, Id: Key + Owned + Copy>(
   batch: Batch<Node, Id>,
   slots: Map<Size, Size>,
   placed: TopoOrder<Node, Id>,
-  new_edges: [(Size, Size)],
-  edges: [(Size, Size)],
+  new_edges: [Edge],
+  edges: [Edge],
   now: TopoOrder<Node, Id>,
 ) {
   require batch.fits(was), are_placed(was, batch, slots, placed), identical(now.table, placed.table)
@@ -212,8 +212,8 @@ proof fn spans_agree<Node: Owned + Copy, Id: Key + Owned + Copy>(
   batch: Batch<Node, Id>,
   slots: Map<Size, Size>,
   placed: TopoOrder<Node, Id>,
-  new_edges: [(Size, Size)],
-  edges: [(Size, Size)],
+  new_edges: [Edge],
+  edges: [Edge],
 ) {
   require batch.fits(was),
     are_placed(was, batch, slots, placed),
