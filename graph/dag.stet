@@ -19,8 +19,8 @@ pub type Dag {
   pub readonly successors: List<Set<Size>> = [],
   pub readonly predecessors: List<Set<Size>> = [],
 
-  // How many times a vertex has been placed. Every rank is between -reach and reach.
-  pub readonly reach: Int = 0,
+  // How many times a vertex has been placed. Every rank is between -placements and placements.
+  pub readonly placements: Int = 0,
 
   // How many edges each vertex has lost since its sets last gave back their spare memory.
   losses: List<Int> = [],
@@ -31,9 +31,9 @@ pub type Dag {
   claim stay_in_range(@successors) and stay_in_range(@predecessors)
   claim are_mirrored(@successors, @predecessors)
   claim are_distinct(@ranks)
-  claim @reach >= 0 and every rank in @ranks { -@reach <= rank <= @reach }
+  claim @placements >= 0 and every rank in @ranks { -@placements <= rank <= @placements }
   claim point_forward(@successors, @ranks)
-  claim every pub method except [place] { @reach == old @reach }
+  claim every pub method except [place] { @placements == old @placements }
 
 // So few lost edges aren't worth shrinking a set for, since it would often just grow again.
 const few_losses = 16
@@ -44,7 +44,7 @@ pub type End = first | last
 pub data Blocked { path: List<Size> }
 
 pub fn Dag.new() -> Dag {
-  claim result.ranks.size == 0 and result.reach == 0
+  claim result.ranks.size == 0 and result.placements == 0
 
   Dag {}
 }
@@ -91,7 +91,7 @@ fn Dag.is_isolated(self, vertex: Size) -> Bool {
 // Puts a vertex that has no edges at one end of the order. It may be the next new vertex.
 pub fn Dag.place(edit self, vertex: Size, end: End) {
   require vertex == @ranks.size or @is_isolated(vertex)
-  claim @ranks.size == max(old @ranks.size, vertex + 1) and @reach == old @reach + 1
+  claim @ranks.size == max(old @ranks.size, vertex + 1) and @placements == old @placements + 1
   claim every a: Size, b: Size { @links(a, b) == (old self).links(a, b) }
 
   claim every other in 0..old @ranks.size {
@@ -100,8 +100,8 @@ pub fn Dag.place(edit self, vertex: Size, end: End) {
         and (@ranks[vertex] < @ranks[other]) == (end is :first))
   }
 
-  @reach = @reach.checked_add(1) else out_of_ranks()
-  rank = if end is :first { -@reach } else { @reach }
+  rank = @new_rank(end, 0)
+  @placements += 1
   if vertex < @ranks.size {
     @ranks[vertex] = rank
   } else {
@@ -110,6 +110,13 @@ pub fn Dag.place(edit self, vertex: Size, end: End) {
     @predecessors.push(Set())
     @losses.push(0)
   }
+}
+
+// Returns the rank that place would give a vertex at this end, if so many others were placed first.
+// A draft asks this too, since it has to foresee the order that its new vertices will be placed in.
+pub fn Dag.new_rank(self, end: End, earlier: Size) -> Int {
+  count = @placements.checked_add(earlier + 1) else out_of_ranks()
+  if end is :first { -count } else { count }
 }
 
 // Adding a node every nanosecond would take 292 years to get here.
@@ -203,7 +210,7 @@ pub fn Dag.add_edges(edit self, edges: [Edge], movers: [Size]) {
   @rearrange(movers, @stretches_of(edges))
   spec rearranged = @ranks
   for at, (from, to) in edges {
-    invariant @ranks == rearranged and @reach == old @reach
+    invariant @ranks == rearranged and @placements == old @placements
     invariant every a: Size, b: Size {
       @links(a, b) == ((old self).links(a, b) or edges[..at].has((a, b)))
     }
@@ -235,7 +242,7 @@ fn Dag.stretches_of(self, edges: [Edge]) -> List<Stretch> {
 // Puts these vertices in this order, using the ranks that they already hold. Each has to stay
 // within one of the stretches.
 fn Dag.rearrange(edit self, movers: [Size], stretches: [Stretch]) {
-  claim identical(@successors, old @successors) and @reach == old @reach
+  claim identical(@successors, old @successors) and @placements == old @placements
   claim every vertex in 0..@ranks.size {
     @ranks[vertex] == (old @ranks)[vertex] or any stretch in stretches {
       stretch.has((old @ranks)[vertex]) and stretch.has(@ranks[vertex])

@@ -38,7 +38,7 @@ test "an edge that would close a cycle is refused, and changes nothing" {
 }
 
 test "the last ranks that the counter can give are still in order" {
-  var dag = Dag { reach: Int.max_value() - 3 }
+  var dag = Dag { placements: Int.max_value() - 3 }
   dag.place(0, :last)
   dag.place(1, :first)
   dag.place(2, :last)

@@ -1,7 +1,7 @@
 // What a batch would do to a graph, kept beside it. The graph itself isn't touched, so a refusal
 // has nothing to undo, and each change here takes a few hash lookups.
 
-import ./dag { Dag, End, out_of_ranks }
+import ./dag { Dag, End }
 import ./edge { Edge }
 
 // Every method has to be given the same graph. New vertices are numbered on from that graph's, and
@@ -44,8 +44,7 @@ pub fn Draft.new_edges(self) -> List<Edge> {
 pub fn Draft.rank(self, dag: Dag, vertex: Size) -> Int {
   if vertex < dag.ranks.size { return dag.ranks[vertex] }
   earlier = vertex - dag.ranks.size
-  reach = dag.reach.checked_add(earlier + 1) else out_of_ranks()
-  if @ends[earlier] is :first { -reach } else { reach }
+  dag.new_rank(@ends[earlier], earlier)
 }
 
 pub fn Draft.add_vertex(edit self, dag: Dag, end: End) -> Size {

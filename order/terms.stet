@@ -4,7 +4,7 @@
 part of topo_order
 
 // How many nodes have ever been added, including those that were removed since.
-pub spec fn TopoOrder.nodes_added(self) -> Int { @graph.reach }
+pub spec fn TopoOrder.nodes_added(self) -> Int { @graph.placements }
 
 // Whether two nodes have the same key.
 pub spec fn TopoOrder.is_same(self, a: Node, b: Node) -> Bool { @table.is_same(a, b) }
