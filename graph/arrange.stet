@@ -73,7 +73,7 @@ fn turn_one(edit layout: Layout, edge: Edge) fails Stuck {
   late = layout.search([to], :downstream, span, from)
   if late.has(from) { fail Stuck { edge } }
   early = layout.search([from], :upstream, span)
-  layout.rearrange(layout.in_order(early.keys()) + layout.in_order(late.keys()))
+  layout.propose(layout.in_order(early.keys()) + layout.in_order(late.keys()))
 }
 
 // Turns the edges with two searches of each stretch, or returns false once that takes more work
@@ -102,7 +102,7 @@ fn turn_all(edit layout: Layout, edges: [Edge], allowance: Int) -> Bool fails St
       fail Stuck { edge: edge else panic("forward edges alone can't form a cycle") }
     }
 
-    layout.rearrange(front + middle + back)
+    layout.propose(front + middle + back)
   }
 
   true

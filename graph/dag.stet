@@ -189,9 +189,10 @@ fn Dag.move_ahead(edit self, from: Size, to: Size) fails Blocked {
   prove moves_only_between(old @ranks, @ranks, from, to)
 }
 
-// Adds edges with no search, given the vertices that have to trade ranks for them, in their new
-// order. That order isn't trusted: this panics if it breaks a rule.
-pub fn Dag.add_edges(edit self, edges: [Edge], movers: [Size]) {
+// Takes the order that arrange proposed for a batch, and adds the batch's edges with no search. The
+// movers are the vertices that trade ranks, in their new order. That order isn't trusted: this
+// panics if it breaks a rule.
+pub fn Dag.adopt_proposal(edit self, edges: [Edge], movers: [Size]) {
   claim @ranks.size == old @ranks.size
   claim every a: Size, b: Size {
     @links(a, b) == ((old self).links(a, b) or edges.has((a, b)))
@@ -207,10 +208,10 @@ pub fn Dag.add_edges(edit self, edges: [Edge], movers: [Size]) {
     }
   }
 
-  @rearrange(movers, @stretches_of(edges))
-  spec rearranged = @ranks
+  @move_or_panic(movers, @stretches_of(edges))
+  spec moved = @ranks
   for at, (from, to) in edges {
-    invariant @ranks == rearranged and @placements == old @placements
+    invariant @ranks == moved and @placements == old @placements
     invariant every a: Size, b: Size {
       @links(a, b) == ((old self).links(a, b) or edges[..at].has((a, b)))
     }
@@ -239,9 +240,9 @@ fn Dag.stretches_of(self, edges: [Edge]) -> List<Stretch> {
   join(spans)
 }
 
-// Puts these vertices in this order, using the ranks that they already hold. Each has to stay
-// within one of the stretches.
-fn Dag.rearrange(edit self, movers: [Size], stretches: [Stretch]) {
+// Puts these vertices in this order, using the ranks that they already hold. It panics if one is
+// listed twice, leaves its stretch or passes a neighbor.
+fn Dag.move_or_panic(edit self, movers: [Size], stretches: [Stretch]) {
   claim identical(@successors, old @successors) and @placements == old @placements
   claim every vertex in 0..@ranks.size {
     @ranks[vertex] == (old @ranks)[vertex] or any stretch in stretches {

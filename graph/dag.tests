@@ -48,7 +48,7 @@ test "the last ranks that the counter can give are still in order" {
 
 test "edges are added together, in the order that was found for them" {
   var dag = dag_of(6, [(0, 1), (3, 5)])
-  dag.add_edges([(4, 3), (0, 2), (3, 1)], [4, 3, 1])
+  dag.adopt_proposal([(4, 3), (0, 2), (3, 1)], [4, 3, 1])
   expect dag.order() == [0, 4, 2, 3, 1, 5]
   expect dag.has_edge(4, 3) and dag.predecessors_of(1) == [0, 3]
 }

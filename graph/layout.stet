@@ -135,12 +135,13 @@ pub fn Layout.in_order(self, take vertices: List<Size>) -> List<Size> {
   vertices
 }
 
-// Puts these vertices in this order, using the ranks that they already hold.
-pub fn Layout.rearrange(edit self, vertices: [Size]) {
+// Puts these vertices in this order, using the ranks that they already hold. Nothing is checked
+// until the graph adopts the proposal.
+pub fn Layout.propose(edit self, vertices: [Size]) {
   var pool = vertices.map(vertex => @rank(vertex))
   pool.sort_by_int(rank => rank)
   for at, vertex in vertices { @moved[vertex] = pool[at] }
 }
 
-// Lists every vertex that has been rearranged, in its new order.
+// Lists every vertex that a proposal has named, in its new order.
 pub fn Layout.movers(self) -> List<Size> { @in_order(@moved.keys()) }

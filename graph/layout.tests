@@ -34,8 +34,8 @@ test "vertices trade ranks, and those among them stay" {
   dag = dag_of(5, [])
   draft = Draft.new()
   var layout = Layout.new(dag, draft)
-  layout.rearrange([3, 1])
-  layout.rearrange([4, 3])
+  layout.propose([3, 1])
+  layout.propose([4, 3])
   expect layout.in_order([0, 1, 2, 3, 4]) == [0, 4, 2, 1, 3] and layout.movers() == [4, 1, 3]
 }
 

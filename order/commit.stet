@@ -42,7 +42,7 @@ fn TopoOrder.commit(edit self, batch: Batch<Node, Id>, movers: [Size]) {
     spans_agree(old self, batch, slots, placed, new_edges, edges)
   }
 
-  @graph.add_edges(edges, movers.map(vertex => @slot_for(slots, vertex)))
+  @graph.adopt_proposal(edges, movers.map(vertex => @slot_for(slots, vertex)))
   proof if is_valid {
     edges_are_committed(old self, batch, slots, placed, new_edges, edges, self)
   }
