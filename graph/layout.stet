@@ -81,6 +81,9 @@ pub fn Layout.neighbors(self, vertex: Size, direction: Direction, stretch: Stret
 
 // Follows edges breadth first, within a stretch. It stops early if it reaches the goal, or if
 // `work` passes the limit, which it finds out before it reads a vertex's edges.
+//
+// Unlike the single calls' search, it sees the draft's edges and the proposed ranks, and can have
+// many starts. It has to find the same path as that one, as search.stet explains.
 pub fn Layout.search(
   edit self,
   starts: [Size],

@@ -1,5 +1,13 @@
 // The search of the Pearce-Kelly algorithm, which never leaves the part of the order that lies
 // between two vertices.
+//
+// This is the single calls' search. It reads the graph's own sets and ranks, which keeps it fast
+// and lets it be proved in full. A batch has Layout.search, since its edges aren't in the graph
+// yet.
+//
+// The two have to pick the same of several shortest paths, so that a batch of one edge is refused
+// with the single call's cycle. So each goes breadth first, takes neighbors in their set's order,
+// and keeps the first way that it finds to a vertex. tests/batch_model.tests compares them.
 
 import ./terms { grows_from, is_between, is_closed, is_link, is_path, lies_between }
 
