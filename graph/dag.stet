@@ -101,7 +101,7 @@ pub fn Dag.place(edit self, vertex: Size, end: End) {
   }
 
   rank = @new_rank(end, 0)
-  @placements += 1
+  @placements = @placements_after(1)
   if vertex < @ranks.size {
     @ranks[vertex] = rank
   } else {
@@ -115,8 +115,12 @@ pub fn Dag.place(edit self, vertex: Size, end: End) {
 // Returns the rank that place would give a vertex at this end, if so many others were placed first.
 // A draft asks this too, since it has to foresee the order that its new vertices will be placed in.
 pub fn Dag.new_rank(self, end: End, earlier: Size) -> Int {
-  count = @placements.checked_add(earlier + 1) else out_of_ranks()
+  count = @placements_after(earlier + 1)
   if end is :first { -count } else { count }
+}
+
+fn Dag.placements_after(self, more: Int) -> Int {
+  @placements.checked_add(more) else out_of_ranks()
 }
 
 // Adding a node every nanosecond would take 292 years to get here.
