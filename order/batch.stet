@@ -13,6 +13,8 @@ type Batch<Node: Owned + Copy, Id: Key + Owned + Copy> {
 
   // Whether any change had something to do, even if a later one undid it.
   has_effect: Bool = false,
+
+  // The changes that it has made so far, for the claims to judge it by.
   changes: ProofOnly<List<Change<Node>>> = proof_only([]),
 }
 
@@ -29,165 +31,66 @@ fn Batch.of(order: TopoOrder<Node, Id>, changes: [Change<Node>]) -> Batch<Node, 
     invariant batch.has_effect
       == any i in 0..at { order.would_take_effect(changes[..i], changes[i]) }
 
-    has_effect = match change {
-      :add_node(node) => batch.add_node(order, node)
-      :remove_node(node) => batch.remove_node(order, node)
-      :add_edge(from, to) => batch.add_edge(order, from, to)
-      :remove_edge(from, to) => batch.remove_edge(order, from, to)
-    }
-
-    if has_effect { batch.has_effect = true }
+    if batch.make(order, change) { batch.has_effect = true }
   }
 
   batch
 }
 
-fn Batch.vertex_of(self, order: TopoOrder<Node, Id>, node: Node) -> Size? {
-  vertex = @new_vertices.get(order.table.key(node)) else try order.table.slot_of(node)
-  if @draft.dropped.has(vertex) { none } else { vertex }
-}
-
-fn Batch.node_at(self, order: TopoOrder<Node, Id>, vertex: Size) -> Node {
-  claim if @fits(order) and not @draft.dropped.has(vertex) {
-    @vertex_of(order, result) == vertex and @holds(order, result)
-  }
-
-  first_new = order.graph.ranks.size
-  if vertex < first_new { order.table.node_at(vertex) } else { @new_nodes[vertex - first_new] }
-}
-
-fn Batch.nodes_at(self, order: TopoOrder<Node, Id>, vertices: [Size]) -> List<Node> {
-  claim result.size == vertices.size
-  claim every i, node in result {
-    if @fits(order) and not @draft.dropped.has(vertices[i]) {
-      @vertex_of(order, node) == vertices[i] and @holds(order, node)
-    }
-  }
-
-  vertices.map(vertex => @node_at(order, vertex))
-}
-
-// These four do what the single calls would, except that no edge is refused.
-
-fn Batch.add_node(edit self, order: TopoOrder<Node, Id>, node: Node) -> Bool {
+// Makes one more change, and returns false if it had nothing to do.
+fn Batch.make(edit self, order: TopoOrder<Node, Id>, change: Change<Node>) -> Bool {
   spec is_valid = (old self).is_faithful(order)
 
+  claim identical(@changes, old @changes + [change])
+  claim if is_valid { result == order.would_take_effect(old @changes, change) }
+
+  // The batch stays faithful. This repeats the parts of is_faithful, because the prover needs them
+  // one at a time: as one claim, they take it minutes.
   claim if is_valid { @fits(order) }
   claim if is_valid { @has_its_nodes(order) }
   claim if is_valid { @has_its_values(order) }
   claim if is_valid { @has_its_edges(order) }
   claim if is_valid { @has_its_order(order) }
   claim if is_valid { @was_asked(order) }
-  claim identical(@changes, old @changes + [:add_node(node)])
-  claim if is_valid {
-    result == order.would_take_effect(old @changes, :add_node(node))
+
+  has_effect = match change {
+    :add_node(node) => @add_node(order, node)
+    :remove_node(node) => @remove_node(order, node)
+    :add_edge(from, to) => @add_edge(order, from, to)
+    :remove_edge(from, to) => @remove_edge(order, from, to)
   }
 
-  @changes = proof_only(@changes + [:add_node(node)])
+  @changes = proof_only(@changes + [change])
+  proof if is_valid { edges_stay_asked(order, old self, self, change) }
+  has_effect
+}
+
+// These four do what the single calls would, except that no edge is refused. They're inline, so
+// that make's claims are proved from their bodies.
+
+inline fn Batch.add_node(edit self, order: TopoOrder<Node, Id>, node: Node) -> Bool {
   if @vertex_of(order, node) is not none { return false }
   _ = @insert(order, node, :last)
   true
 }
 
-fn Batch.remove_node(edit self, order: TopoOrder<Node, Id>, node: Node) -> Bool {
-  spec is_valid = (old self).is_faithful(order)
-
-  claim if is_valid { @fits(order) }
-  claim if is_valid { @has_its_nodes(order) }
-  claim if is_valid { @has_its_values(order) }
-  claim if is_valid { @has_its_edges(order) }
-  claim if is_valid { @has_its_order(order) }
-  claim if is_valid { @was_asked(order) }
-  claim identical(@changes, old @changes + [:remove_node(node)])
-  claim if is_valid {
-    result == order.would_take_effect(old @changes, :remove_node(node))
-  }
-
-  @changes = proof_only(@changes + [:remove_node(node)])
+inline fn Batch.remove_node(edit self, order: TopoOrder<Node, Id>, node: Node) -> Bool {
   @draft.drop_vertex(@vertex_of(order, node) else return false)
   true
 }
 
-fn Batch.add_edge(edit self, order: TopoOrder<Node, Id>, from: Node, to: Node) -> Bool {
-  spec is_valid = (old self).is_faithful(order)
-
-  claim if is_valid { @fits(order) }
-  claim if is_valid { @has_its_nodes(order) }
-  claim if is_valid { @has_its_values(order) }
-  claim if is_valid { @has_its_edges(order) }
-  claim if is_valid { @has_its_order(order) }
-  claim if is_valid { @was_asked(order) }
-  claim identical(@changes, old @changes + [:add_edge(from, to)])
-  claim if is_valid {
-    result == order.would_take_effect(old @changes, :add_edge(from, to))
-  }
-
-  @changes = proof_only(@changes + [:add_edge(from, to)])
+inline fn Batch.add_edge(edit self, order: TopoOrder<Node, Id>, from: Node, to: Node) -> Bool {
   (source, target) = @add_ends(order, from, to)
   spec with_ends = self
   is_new = @draft.add_edge(order.graph, source, target)
-  prove every a: Node { @vertex_of(order, a) == with_ends.vertex_of(order, a) }
-  prove every a: Node, b: Node { @precedes(order, a, b) == with_ends.precedes(order, a, b) }
-  prove if is_valid {
-    with_ends.has_vertex(order, source) and with_ends.has_vertex(order, target)
-  }
-
-  prove if is_valid {
-    every i: Size, j: Size {
-      @draft.has_edge(order.graph, i, j)
-        == (with_ends.draft.has_edge(order.graph, i, j) or (i == source and j == target))
-    }
-  }
-
-  prove if is_valid {
-    every a: Node {
-      (@vertex_of(order, a) == source) == order.is_same(a, from)
-        and (@vertex_of(order, a) == target) == order.is_same(a, to)
-    }
-  }
-
-  prove if is_valid {
-    every a: Node, b: Node {
-      @has_edge(order, a, b)
-        == (with_ends.has_edge(order, a, b) or (order.is_same(a, from) and order.is_same(b, to)))
-    }
-  }
-
-  prove if is_valid { is_new == not (old self).has_edge(order, from, to) }
-  prove if is_valid {
-    every a: Node, b: Node {
-      @has_edge(order, a, b)
-        == ((old self).has_edge(order, a, b) or (order.is_same(a, from) and order.is_same(b, to)))
-    }
-  }
-
-  prove if is_valid { @adds(order, @changes[@changes.size - 1], source, target) }
-  prove if is_valid {
-    every at, change in old @changes {
-      every i: Size, j: Size {
-        if (old self).adds(order, change, i, j) { @adds(order, @changes[at], i, j) }
-      }
-    }
+  proof if (old self).fits(order) {
+    batch_gains_one_edge(order, with_ends, self, from, to, source, target)
   }
 
   is_new
 }
 
-fn Batch.remove_edge(edit self, order: TopoOrder<Node, Id>, from: Node, to: Node) -> Bool {
-  spec is_valid = (old self).is_faithful(order)
-
-  claim if is_valid { @fits(order) }
-  claim if is_valid { @has_its_nodes(order) }
-  claim if is_valid { @has_its_values(order) }
-  claim if is_valid { @has_its_edges(order) }
-  claim if is_valid { @has_its_order(order) }
-  claim if is_valid { @was_asked(order) }
-  claim identical(@changes, old @changes + [:remove_edge(from, to)])
-  claim if is_valid {
-    result == order.would_take_effect(old @changes, :remove_edge(from, to))
-  }
-
-  @changes = proof_only(@changes + [:remove_edge(from, to)])
+inline fn Batch.remove_edge(edit self, order: TopoOrder<Node, Id>, from: Node, to: Node) -> Bool {
   source = @vertex_of(order, from) else return false
   target = @vertex_of(order, to) else return false
   @draft.remove_edge(order.graph, source, target)
@@ -198,11 +101,14 @@ fn Batch.add_ends(edit self, order: TopoOrder<Node, Id>, from: Node, to: Node) -
   spec was = old self
   spec is_valid = was.fits(order)
 
+  // Nothing is removed, and no edge is added.
   claim identical(@changes, was.changes) and @has_effect == was.has_effect
   claim identical(@draft.added, was.draft.added)
     and identical(@draft.cut, was.draft.cut)
     and identical(@draft.dropped, was.draft.dropped)
   claim if is_valid { @fits(order) }
+
+  // The ends have the vertices that are returned, and every node that had a vertex keeps it.
   claim if is_valid {
     every a: Node {
       @vertex_of(order, a)
@@ -221,6 +127,7 @@ fn Batch.add_ends(edit self, order: TopoOrder<Node, Id>, from: Node, to: Node) -
     @vertex_of(order, from) == result.0 and @vertex_of(order, to) == result.1
   }
 
+  // Only a new end's value is stored, and it brings no edges with it.
   claim if is_valid {
     every a: Node {
       @holds(order, a)
@@ -236,6 +143,7 @@ fn Batch.add_ends(edit self, order: TopoOrder<Node, Id>, from: Node, to: Node) -
     every a: Node, b: Node { @has_edge(order, a, b) == was.has_edge(order, a, b) }
   }
 
+  // A new target goes last. A new source goes first, or just before a target that's new too.
   claim if is_valid {
     every a: Node, b: Node {
       if @has_node(order, a) and @has_node(order, b) {
@@ -254,6 +162,8 @@ fn Batch.add_ends(edit self, order: TopoOrder<Node, Id>, from: Node, to: Node) -
   (source, @vertex_of(order, to) else @insert(order, to, :last))
 }
 
+// Gives a missing node a new vertex at one end of the order, with no edges, and returns that
+// vertex.
 fn Batch.insert(edit self, order: TopoOrder<Node, Id>, node: Node, end: End) -> Size {
   spec is_valid = (old self).fits(order) and (old self).vertex_of(order, node) is none
 
@@ -291,4 +201,30 @@ fn Batch.insert(edit self, order: TopoOrder<Node, Id>, node: Node, end: End) -> 
   @new_nodes.push(node)
   @new_vertices[order.table.key(node)] = vertex
   vertex
+}
+
+// Returns the vertex that a node has after the changes so far, or none if it would be missing.
+fn Batch.vertex_of(self, order: TopoOrder<Node, Id>, node: Node) -> Size? {
+  vertex = @new_vertices.get(order.table.key(node)) else try order.table.slot_of(node)
+  if @draft.dropped.has(vertex) { none } else { vertex }
+}
+
+fn Batch.node_at(self, order: TopoOrder<Node, Id>, vertex: Size) -> Node {
+  claim if @fits(order) and not @draft.dropped.has(vertex) {
+    @vertex_of(order, result) == vertex and @holds(order, result)
+  }
+
+  first_new = order.graph.ranks.size
+  if vertex < first_new { order.table.node_at(vertex) } else { @new_nodes[vertex - first_new] }
+}
+
+fn Batch.nodes_at(self, order: TopoOrder<Node, Id>, vertices: [Size]) -> List<Node> {
+  claim result.size == vertices.size
+  claim every i, node in result {
+    if @fits(order) and not @draft.dropped.has(vertices[i]) {
+      @vertex_of(order, node) == vertices[i] and @holds(order, node)
+    }
+  }
+
+  vertices.map(vertex => @node_at(order, vertex))
 }

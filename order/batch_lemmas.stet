@@ -111,6 +111,71 @@ spec fn Batch.adds(
   change is :add_edge(from, to) and @vertex_of(order, from) == i and @vertex_of(order, to) == j
 }
 
+// Nodes with different keys have different vertices, so one more edge in the draft is one more edge
+// between nodes, and the nodes keep their order.
+proof fn batch_gains_one_edge<Node: Owned + Copy, Id: Key + Owned + Copy>(
+  order: TopoOrder<Node, Id>,
+  was: Batch<Node, Id>,
+  now: Batch<Node, Id>,
+  from: Node,
+  to: Node,
+  source: Size,
+  target: Size,
+) {
+  require was.fits(order), was.vertex_of(order, from) == source, was.vertex_of(order, to) == target
+  require identical(now.new_vertices, was.new_vertices)
+  require identical(now.draft.dropped, was.draft.dropped), now.draft.ends == was.draft.ends
+  require every i: Size, j: Size {
+    now.draft.has_edge(order.graph, i, j)
+      == (was.draft.has_edge(order.graph, i, j) or (i == source and j == target))
+  }
+
+  claim every a: Node, b: Node { now.precedes(order, a, b) == was.precedes(order, a, b) }
+  claim every a: Node, b: Node {
+    now.has_edge(order, a, b)
+      == (was.has_edge(order, a, b) or (order.is_same(a, from) and order.is_same(b, to)))
+  }
+
+  prove every a: Node { now.vertex_of(order, a) == was.vertex_of(order, a) }
+  prove every a: Node {
+    (was.vertex_of(order, a) == source) == order.is_same(a, from)
+      and (was.vertex_of(order, a) == target) == order.is_same(a, to)
+  }
+}
+
+// A node keeps its vertex until it's removed, so an earlier change still names the edge that it
+// asked for. Any other new edge is the latest change's.
+proof fn edges_stay_asked<Node: Owned + Copy, Id: Key + Owned + Copy>(
+  order: TopoOrder<Node, Id>,
+  was: Batch<Node, Id>,
+  now: Batch<Node, Id>,
+  latest: Change<Node>,
+) {
+  require was.was_asked(order), identical(now.changes, was.changes + [latest])
+  require every a: Node {
+    if was.vertex_of(order, a) is some(vertex) and not now.draft.dropped.has(vertex) {
+      now.vertex_of(order, a) == vertex
+    }
+  }
+
+  require every i: Size, j: Size {
+    if now.draft.added.has((i, j)) and now.draft.keeps(i, j) {
+      now.adds(order, latest, i, j) or (was.draft.added.has((i, j)) and was.draft.keeps(i, j))
+    }
+  }
+
+  claim now.was_asked(order)
+
+  prove identical(now.changes[now.changes.size - 1], latest)
+  prove every at, change in was.changes {
+    every i: Size, j: Size {
+      if was.adds(order, change, i, j) and now.draft.keeps(i, j) {
+        now.adds(order, now.changes[at], i, j)
+      }
+    }
+  }
+}
+
 // The change that added a backward edge names the two nodes that the order's term asks for.
 proof fn moves_are_allowed<Node: Owned + Copy, Id: Key + Owned + Copy>(
   order: TopoOrder<Node, Id>,
