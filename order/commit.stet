@@ -3,12 +3,15 @@
 
 part of topo_order
 
+// Gives the order the batch's nodes and edges, and has the movers trade places as arrange proposed.
 // Removals come first, so that their slots can be reused, and their edges don't hold anything back.
 fn TopoOrder.commit(edit self, batch: Batch<Node, Id>, movers: [Size]) {
   spec is_valid = batch.fits(old self)
 
   claim @table.has_keys_of(old @table)
   claim @nodes_added() <= (old self).nodes_added() + batch.new_nodes.size
+
+  // The order has just the batch's nodes, values and edges.
   claim if is_valid {
     every a: Node {
       @has_node(a) == batch.has_node(old self, a) and if batch.holds(old self, a) { @holds(a) }
@@ -19,6 +22,7 @@ fn TopoOrder.commit(edit self, batch: Batch<Node, Id>, movers: [Size]) {
     every a: Node, b: Node { @has_edge(a, b) == batch.has_edge(old self, a, b) }
   }
 
+  // Two nodes only change places if each is between the ends of a backward edge.
   claim if is_valid {
     every a: Node, b: Node {
       if batch.precedes(old self, a, b) and not @precedes(a, b) {
@@ -30,9 +34,7 @@ fn TopoOrder.commit(edit self, batch: Batch<Node, Id>, movers: [Size]) {
   @remove_old(batch.draft)
   spec emptied = self
   slots = @insert_new(batch)
-  prove if is_valid { are_placed(old self, batch, slots, self) } by {
-    new_nodes_are_placed(old self, batch, emptied, slots, self)
-  }
+  proof if is_valid { new_nodes_are_placed(old self, batch, emptied, slots, self) }
 
   spec placed = self
 
@@ -48,6 +50,7 @@ fn TopoOrder.commit(edit self, batch: Batch<Node, Id>, movers: [Size]) {
   }
 }
 
+// Removes the edges that the draft cuts, and the nodes that it drops.
 fn TopoOrder.remove_old(edit self, draft: Draft) {
   claim @is_without(old self, draft) and @nodes_added() == (old self).nodes_added()
 
@@ -94,7 +97,7 @@ fn TopoOrder.remove_old(edit self, draft: Draft) {
   }
 }
 
-// Returns the slot that each new vertex was given, unless it was dropped.
+// Inserts the batch's new nodes, apart from any that it dropped, and returns their slots by vertex.
 fn TopoOrder.insert_new(edit self, batch: Batch<Node, Id>) -> Map<Size, Size> {
   claim @has_inserted(old self, batch, result, batch.new_nodes.size)
   claim @has_ranked(old self, batch, result)
@@ -115,6 +118,7 @@ fn TopoOrder.insert_new(edit self, batch: Batch<Node, Id>) -> Map<Size, Size> {
   slots
 }
 
+// Turns edges between a draft's vertices into edges between slots.
 fn TopoOrder.in_slots(self, slots: Map<Size, Size>, edges: [Edge]) -> List<Edge> {
   claim every edge in result { @table.is_used(edge.0) and @table.is_used(edge.1) }
   claim result.size == edges.size and every i, edge in edges {

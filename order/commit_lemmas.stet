@@ -90,6 +90,7 @@ spec fn is_earlier<Node: Owned + Copy, Id: Key + Owned + Copy>(
     and order.graph.ranks[a] < order.graph.ranks[b]
 }
 
+// The slot that a vertex was given. An old vertex is its own.
 spec fn slot_in(slots: Map<Size, Size>, vertex: Size) -> Size { slots.get(vertex) else vertex }
 
 // The order has the batch's nodes, each in its vertex's slot, and the old edges that the batch
@@ -127,6 +128,35 @@ spec fn are_placed<Node: Owned + Copy, Id: Key + Owned + Copy>(
     }
 }
 
+// The slots are in the order that the draft has for their vertices.
+spec fn are_ranked<Node: Owned + Copy, Id: Key + Owned + Copy>(
+  was: TopoOrder<Node, Id>,
+  batch: Batch<Node, Id>,
+  slots: Map<Size, Size>,
+  now: TopoOrder<Node, Id>,
+) -> Bool {
+  every a: Size, b: Size {
+    if batch.has_vertex(was, a) and batch.has_vertex(was, b) {
+      is_earlier(now, slot_in(slots, a), slot_in(slots, b)) == batch.draft.precedes(was.graph, a, b)
+    }
+  }
+}
+
+// Both lists have just the edges that the graph is to gain: new_edges by vertex, and edges by slot.
+spec fn are_new_edges(
+  draft: Draft,
+  slots: Map<Size, Size>,
+  new_edges: [Edge],
+  edges: [Edge],
+) -> Bool {
+  (every i: Size, j: Size {
+    new_edges.has((i, j)) == (draft.added.has((i, j)) and draft.keeps(i, j))
+  })
+    and edges.size == new_edges.size
+    and every i, edge in new_edges { edges[i] == (slot_in(slots, edge.0), slot_in(slots, edge.1)) }
+}
+
+// Removing what the batch drops, and then inserting its new nodes, leaves just the batch's nodes.
 proof fn new_nodes_are_placed<Node: Owned + Copy, Id: Key + Owned + Copy>(
   was: TopoOrder<Node, Id>,
   batch: Batch<Node, Id>,
@@ -139,6 +169,25 @@ proof fn new_nodes_are_placed<Node: Owned + Copy, Id: Key + Owned + Copy>(
   claim are_placed(was, batch, slots, now)
 }
 
+// No node or new edge has a vertex that's unknown or dropped, so are_placed applies to them all.
+proof fn vertices_are_kept<Node: Owned + Copy, Id: Key + Owned + Copy>(
+  was: TopoOrder<Node, Id>,
+  batch: Batch<Node, Id>,
+  slots: Map<Size, Size>,
+  new_edges: [Edge],
+  edges: [Edge],
+) {
+  require batch.fits(was), are_new_edges(batch.draft, slots, new_edges, edges)
+  claim every edge in new_edges {
+    batch.has_vertex(was, edge.0) and batch.has_vertex(was, edge.1)
+  }
+
+  claim every a: Node {
+    if batch.vertex_of(was, a) is some(i) { batch.has_vertex(was, i) }
+  }
+}
+
+// Different vertices have different slots, so linking the slots leaves just the batch's edges.
 proof fn edges_are_committed<Node: Owned + Copy, Id: Key + Owned + Copy>(
   was: TopoOrder<Node, Id>,
   batch: Batch<Node, Id>,
@@ -149,25 +198,14 @@ proof fn edges_are_committed<Node: Owned + Copy, Id: Key + Owned + Copy>(
   now: TopoOrder<Node, Id>,
 ) {
   require batch.fits(was), are_placed(was, batch, slots, placed), identical(now.table, placed.table)
-  require every i: Size, j: Size {
-    new_edges.has((i, j)) == (batch.draft.added.has((i, j)) and batch.draft.keeps(i, j))
-  }
-
-  require edges.size == new_edges.size
-  require every i, edge in new_edges {
-    edges[i] == (slot_in(slots, edge.0), slot_in(slots, edge.1))
-  }
-
+  require are_new_edges(batch.draft, slots, new_edges, edges)
   require every i: Size, j: Size {
     now.graph.links(i, j) == (placed.graph.links(i, j) or edges.has((i, j)))
   }
 
   claim every a: Node, b: Node { now.has_edge(a, b) == batch.has_edge(was, a, b) }
 
-  prove every edge in new_edges {
-    batch.has_vertex(was, edge.0) and batch.has_vertex(was, edge.1)
-  }
-
+  vertices_are_kept(was, batch, slots, new_edges, edges)
   prove every i: Size, j: Size {
     if batch.has_vertex(was, i) and batch.has_vertex(was, j) {
       edges.has((slot_in(slots, i), slot_in(slots, j))) == new_edges.has((i, j))
@@ -186,24 +224,6 @@ proof fn edges_are_committed<Node: Owned + Copy, Id: Key + Owned + Copy>(
       now.graph.links(slot_in(slots, i), slot_in(slots, j)) == batch.draft.has_edge(was.graph, i, j)
     }
   }
-
-  prove every a: Node {
-    if batch.vertex_of(was, a) is some(i) { batch.has_vertex(was, i) }
-  }
-}
-
-// The slots are in the order that the draft has for their vertices.
-spec fn are_ranked<Node: Owned + Copy, Id: Key + Owned + Copy>(
-  was: TopoOrder<Node, Id>,
-  batch: Batch<Node, Id>,
-  slots: Map<Size, Size>,
-  now: TopoOrder<Node, Id>,
-) -> Bool {
-  every a: Size, b: Size {
-    if batch.has_vertex(was, a) and batch.has_vertex(was, b) {
-      is_earlier(now, slot_in(slots, a), slot_in(slots, b)) == batch.draft.precedes(was.graph, a, b)
-    }
-  }
 }
 
 // What lies between the ends of a backward edge in the graph did so in the draft.
@@ -218,15 +238,7 @@ proof fn spans_agree<Node: Owned + Copy, Id: Key + Owned + Copy>(
   require batch.fits(was),
     are_placed(was, batch, slots, placed),
     are_ranked(was, batch, slots, placed)
-  require every i: Size, j: Size {
-    new_edges.has((i, j)) == (batch.draft.added.has((i, j)) and batch.draft.keeps(i, j))
-  }
-
-  require edges.size == new_edges.size
-  require every i, edge in new_edges {
-    edges[i] == (slot_in(slots, edge.0), slot_in(slots, edge.1))
-  }
-
+  require are_new_edges(batch.draft, slots, new_edges, edges)
   claim every node: Node {
     if placed.table.slot_of(node) is some(slot)
         and slot < placed.graph.ranks.size
@@ -235,11 +247,5 @@ proof fn spans_agree<Node: Owned + Copy, Id: Key + Owned + Copy>(
     }
   }
 
-  prove every edge in new_edges {
-    batch.has_vertex(was, edge.0) and batch.has_vertex(was, edge.1)
-  }
-
-  prove every a: Node {
-    if batch.vertex_of(was, a) is some(i) { batch.has_vertex(was, i) }
-  }
+  vertices_are_kept(was, batch, slots, new_edges, edges)
 }
