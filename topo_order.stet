@@ -260,39 +260,15 @@ pub fn TopoOrder.add_edge(edit self, from: Node, to: Node) -> ignorable Bool fai
     }
   }
 
-  known_source = @table.slot_of(from)
-  known_target = @table.slot_of(to)
-  if known_source is none and @table.is_same(from, to) { fail Cycle { nodes: [from, from] } }
-
-  // A new node goes where the edge will point forward, so it causes no search and no refusal.
-  source = known_source else @insert(from, if known_target is none { :last } else { :first })
-
-  // A new source isn't the target, so the lookup above is still right.
-  prove @table.slot_of(to) == known_target
-  target = known_target else @insert(to, :last)
-  prove @table.slot_of(from) == source and @table.slot_of(to) == target
-  prove every a: Node, b: Node { @has_edge(a, b) == (old self).has_edge(a, b) } by {
-    same_edges(old self, self, a, b)
-  }
-
-  prove (old self).precedes(to, from) or @graph.ranks[source] <= @graph.ranks[target]
+  (source, target) = @add_ends(from, to)
   spec with_ends = self
-
   is_new = @graph.add_edge(source, target) catch Blocked { path } {
     prove every slot in path { @table.is_used(slot) }
     fail Cycle { nodes: @nodes_at([source] + path) }
   }
 
-  prove every a: Node, b: Node {
-    @has_edge(a, b) == (with_ends.has_edge(a, b) or (@is_same(a, from) and @is_same(b, to)))
-  } by {
-    one_more_edge(with_ends, self, from, to, a, b)
-  }
-
-  prove every path: List<Node> { not (old self).is_path(path, to, from) } by {
-    paths_lead_forward(self, path, to, from)
-  }
-
+  proof one_more_edge(with_ends, self, from, to)
+  proof no_path_led_back(old self, self, from, to)
   is_new
 }
 
@@ -427,16 +403,7 @@ pub fn TopoOrder.apply(edit self, changes: [Change<Node>]) -> ignorable Bool fai
   batch = Batch.of(self, changes)
   movers = arrange(@graph, batch.draft) catch Circular { cycle } {
     nodes = batch.nodes_at(self, cycle)
-    prove batch.draft.has_edge(@graph, cycle[0], cycle[1])
-    prove batch.vertex_of(self, nodes[0]) == cycle[0]
-      and batch.vertex_of(self, nodes[1]) == cycle[1]
-    prove any change in changes { batch.adds(self, change, cycle[0], cycle[1]) }
-    prove every a: Node, b: Node {
-      if batch.has_node(self, a) and batch.vertex_of(self, a) == batch.vertex_of(self, b) {
-        @is_same(a, b)
-      }
-    }
-
+    proof cycle_is_real(self, changes, batch, cycle, nodes)
     fail Cycle { nodes }
   }
 

@@ -176,6 +176,42 @@ proof fn edges_stay_asked<Node: Owned + Copy, Id: Key + Owned + Copy>(
   }
 }
 
+// A cycle of the draft's vertices is a cycle of the end result's nodes, and one of the changes
+// added its first edge.
+proof fn cycle_is_real<Node: Owned + Copy, Id: Key + Owned + Copy>(
+  order: TopoOrder<Node, Id>,
+  changes: [Change<Node>],
+  batch: Batch<Node, Id>,
+  cycle: [Size],
+  nodes: [Node],
+) {
+  require batch.is_faithful(order), identical(batch.changes, changes)
+  require cycle.size >= 2, batch.draft.is_path(order.graph, cycle, cycle[0], cycle[0])
+  require batch.draft.added.has((cycle[0], cycle[1])), nodes.size == cycle.size
+  require every i, node in nodes {
+    if not batch.draft.dropped.has(cycle[i]) {
+      batch.vertex_of(order, node) == cycle[i] and batch.holds(order, node)
+    }
+  }
+
+  claim order.is_same(nodes[0], nodes[nodes.size - 1])
+  claim every i in 1..nodes.size { order.would_have_edge(changes, nodes[i - 1], nodes[i]) }
+  claim every node in nodes { order.would_hold(changes, node) }
+  claim any change in changes {
+    change is :add_edge(a, b) and order.is_same(a, nodes[0]) and order.is_same(b, nodes[1])
+  }
+
+  prove batch.draft.has_edge(order.graph, cycle[0], cycle[1])
+  prove batch.vertex_of(order, nodes[0]) == cycle[0]
+    and batch.vertex_of(order, nodes[1]) == cycle[1]
+  prove any change in changes { batch.adds(order, change, cycle[0], cycle[1]) }
+  prove every a: Node, b: Node {
+    if batch.has_node(order, a) and batch.vertex_of(order, a) == batch.vertex_of(order, b) {
+      order.is_same(a, b)
+    }
+  }
+}
+
 // The change that added a backward edge names the two nodes that the order's term asks for.
 proof fn moves_are_allowed<Node: Owned + Copy, Id: Key + Owned + Copy>(
   order: TopoOrder<Node, Id>,

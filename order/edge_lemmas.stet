@@ -1,5 +1,5 @@
 // The facts that carry the graph's claims about vertices over to the user's nodes. Each is a lemma
-// because the prover only finds it after a long search among all that add_edge knows.
+// because the prover only finds it after a long search among all that a public call knows.
 
 part of topo_order
 
@@ -7,12 +7,10 @@ part of topo_order
 proof fn same_edges<Node: Owned + Copy, Id: Key + Owned + Copy>(
   was: TopoOrder<Node, Id>,
   now: TopoOrder<Node, Id>,
-  a: Node,
-  b: Node,
 ) {
   require every i: Size, j: Size { now.graph.links(i, j) == was.graph.links(i, j) }
-  require keeps_slot(was, now, a), keeps_slot(was, now, b)
-  claim now.has_edge(a, b) == was.has_edge(a, b)
+  require every a: Node { keeps_slot(was, now, a) }
+  claim every a: Node, b: Node { now.has_edge(a, b) == was.has_edge(a, b) }
 }
 
 // The node has the slot that it had, or else one that was free.
@@ -33,8 +31,6 @@ proof fn one_more_edge<Node: Owned + Copy, Id: Key + Owned + Copy>(
   now: TopoOrder<Node, Id>,
   from: Node,
   to: Node,
-  a: Node,
-  b: Node,
 ) {
   require identical(now.table, was.table)
   require now.table.slot_of(from) is some(source)
@@ -43,7 +39,27 @@ proof fn one_more_edge<Node: Owned + Copy, Id: Key + Owned + Copy>(
       now.graph.links(i, j) == (was.graph.links(i, j) or (i == source and j == target))
     }
 
-  claim now.has_edge(a, b) == (was.has_edge(a, b) or (now.is_same(a, from) and now.is_same(b, to)))
+  claim every a: Node, b: Node {
+    now.has_edge(a, b) == (was.has_edge(a, b) or (now.is_same(a, from) and now.is_same(b, to)))
+  }
+}
+
+// An edge that was accepted points forward, as every path does, so there was no path back to its
+// source.
+proof fn no_path_led_back<Node: Owned + Copy, Id: Key + Owned + Copy>(
+  was: TopoOrder<Node, Id>,
+  now: TopoOrder<Node, Id>,
+  from: Node,
+  to: Node,
+) {
+  require now.table.has_keys_of(was.table), now.has_edge(from, to)
+  require every a: Node, b: Node {
+    if was.has_edge(a, b) { now.has_edge(a, b) }
+  }
+
+  claim every path: List<Node> { not was.is_path(path, to, from) } by {
+    paths_lead_forward(now, path, to, from)
+  }
 }
 
 // Each link from a node's slot leads to a slot that's in use, and so to a node that it has an edge

@@ -1,9 +1,30 @@
 // The public calls' private helpers, most of which go between the user's nodes and their slots.
+// Some are inline, so that the proof that they don't panic has their callers' facts.
 
 part of topo_order
 
+// Returns the slots of an edge's ends, and adds either one that's new. An edge from an unknown node
+// to itself is refused here, before that node is added.
+inline fn TopoOrder.add_ends(edit self, from: Node, to: Node) -> Edge fails Cycle<Node> {
+  known_source = @table.slot_of(from)
+  known_target = @table.slot_of(to)
+  if known_source is none and @table.is_same(from, to) { fail Cycle { nodes: [from, from] } }
+
+  // A new node goes where the edge will point forward, so it causes no search and no refusal.
+  source = known_source else @insert(from, if known_target is none { :last } else { :first })
+
+  // A new source isn't the target, so the lookup above is still right.
+  prove @table.slot_of(to) == known_target
+  target = known_target else @insert(to, :last)
+
+  // No edge has changed, and this one only points backward if its ends were already that way round.
+  prove @table.slot_of(from) == source and @table.slot_of(to) == target
+  proof same_edges(old self, self)
+  prove (old self).precedes(to, from) or @graph.ranks[source] <= @graph.ranks[target]
+  (source, target)
+}
+
 // Adds a node that isn't there yet at one end of the order, with no edges, and returns its slot.
-// This and nodes_at are inline, so that the proof that they don't panic has their callers' facts.
 inline fn TopoOrder.insert(edit self, node: Node, end: End) -> Size {
   claim @table.has_keys_of(old @table)
     and not (old @table).is_used(result)
