@@ -1,11 +1,18 @@
 # topo_order
-A Stet package that keeps your nodes in topological order while edges come and go. An edge that would
+This Stet package keeps your nodes in topological order while edges come and go. An edge that would
 close a cycle is refused, and you get that cycle. Use it to order a spreadsheet's recalculation, or
 to keep tasks after their prerequisites. It uses the Pearce-Kelly algorithm, so a change only looks
 at the part of the order that it affects.
 
-Add it to your program with `stet add PATH/TO/THIS/FOLDER me/topo_order`. An edge from a to b says
-that a has to come before b.
+It's proved that every edge points forward, that an edge is refused exactly when it would close a
+cycle, and that a refusal changes nothing. Speed and memory are only tested. So are the promises
+that a cycle is a shortest one, and that a batch of changes never panics.
+[What's proved and what's only tested](#whats-proved-and-whats-only-tested) has the details.
+
+## Getting started
+Add the package to your program with `stet add PATH/TO/THIS/FOLDER me/topo_order`. If you have no
+program yet, `stet new DIR tool empty` makes one. Then put this in its src/main.stet, and run it with
+`stet run`. An edge from a to b says that a has to come before b.
 
 ```stet
 import me/topo_order
@@ -41,11 +48,6 @@ fn main() {
   Console.print("{plan.comes_before(Task { ..dig, code: "DIG" }, pour)}")  // true
 }
 ```
-
-demo/main.stet is a small spreadsheet to start from. A cell that was never set counts as 0, and is
-shown just while a formula reads it. A cell is out of range if its exact total doesn't fit an Int,
-or if it reads a cell that's out of range. Its formula is still accepted, and it prints as
-`b = out of range` until that's mended.
 
 ## Loading a saved graph
 `apply` makes a batch of changes in one call. It's the fast way to load, since the nodes and edges
@@ -118,6 +120,21 @@ fn main() {
 The old key is then free for a new node. If the new value has the same key, only the stored value
 changes, so `plan.rename_node(dig, Task { ..dig, hours: 8.0 })` changes a task's hours.
 
+## The sample spreadsheet
+demo/main.stet is a small spreadsheet to start from, in which each cell is a number plus the sum of
+some other cells. Run it from this folder with `stet run demo/main.stet`. It fills in five cells,
+tries a circular formula, and then changes a cell.
+
+```text
+cups = 30, tea = 12, shipping = 5, goods = 42, total = 47
+refused: the edge would close a cycle: total -> tea -> goods -> total
+shipping = 5, tea = 12, cups = 25, goods = 37, total = 42
+```
+
+A cell that was never set counts as 0, and is shown just while a formula reads it. A cell is out of
+range if its exact total doesn't fit an Int, or if it reads a cell that's out of range. Its formula
+is still accepted, and it prints as `b = out of range` until that's mended.
+
 ## Calls
 | Call | What it does |
 |-|-|
@@ -171,7 +188,11 @@ to refuse a short cycle, and three times as long as the single call to move ever
 100,000 nodes and 300,000 edges in no order took 0.35 s, and renaming a node with 100,000 edges a
 million times took 65 ms. test/large.stet has these jobs.
 
-## What's proved
+## What's proved and what's only tested
+The single calls are proved to keep a valid order and to change just what you asked for. The same is
+proved of every batch that doesn't panic, but it's only tested that no batch does.
+
+### Proved of the single calls
 - Every edge points forward. `nodes` lists each node once, in the order that `comes_before` reports,
   and `successors` and `predecessors` list exactly a node's neighbors. `has_successors` is true
   exactly when an edge leaves the node.
@@ -184,75 +205,72 @@ million times took 65 ms. test/large.stet has these jobs.
 - The value that added a node, or that it was renamed to, stays until the node is renamed or
   removed, and is the one that lists and cycles hold. `UnknownNode` and `KeyTaken` hold the value
   that you passed.
-- Outside a batch, nodes only move when you add a backward edge, whose source is later in the order
-  than its target. A node that isn't between its ends keeps its place relative to every other.
+- Nodes only move when you add a backward edge, whose source is later in the order than its target.
+  A node that isn't between its ends keeps its place relative to every other.
 - `add_edge` doesn't search if the edge already points forward. Otherwise it makes at most two
-  searches. Each visits only the edge's ends and nodes between them, and none of those twice.
+  searches. Each goes through only the edge's ends and nodes between them, and none of those twice.
   `add_edge` never loops forever.
-- No call other than `apply` panics, except that `add_node` and `add_edge` may once about 2^63 nodes
-  have been added to one order. That counts removed nodes, and up to two for each change in a batch.
+- No single call panics, except that `add_node` and `add_edge` may once about 2^63 nodes have been
+  added to one order. That counts removed nodes, and up to two for each change in a batch.
 
-That `apply` doesn't panic is only tested, and a panic could leave a batch partly made. These are
-proved of every batch that doesn't panic.
-- A batch is only refused if its end result has a cycle, and then nothing changes. You get such a
-  cycle, which begins with an edge that the batch adds, and holds the values that would have been
-  stored.
-- An accepted batch leaves just the nodes, edges and values that were asked for, and returns whether
-  any change had something to do.
-- It never loops forever.
+### Batches
+It's proved that `apply` never loops forever, and only refuses a batch whose end result has a cycle.
+Then nothing changes, and you get such a cycle, which begins with an edge that the batch adds and
+holds the values that would have been stored. It's also proved that an accepted batch leaves just
+the nodes, edges and values that you asked for, and returns whether any change had something to do.
 
-The way that `apply` finds its new order isn't proved. So on every call it checks that order against
-these rules, and panics if one is broken. It's proved that the check lets no bad order through.
-- Every edge points forward, so a batch whose end result has a cycle is never accepted.
-- New nodes go where the single calls put them, and a node that isn't between the ends of a backward
-  edge keeps its place relative to every other.
+The way that it finds the new order isn't proved, so that order is checked on every call, and a bad
+one causes a panic. It's proved that an order only passes if every edge points forward, so a batch
+whose end result has a cycle is never accepted. In an order that passes, new nodes go where the
+single calls put them, and a node that isn't between the ends of a backward edge keeps its place
+relative to every other.
 
-In the sample spreadsheet, adding up one formula never overflows. Given its inputs' values, it gets
-the exact total, or no value just when that total or an input is out of range. That the sheet works
-out the inputs first, and prints what it got, is only tested.
+**That a batch doesn't panic is only tested, and a panic could leave it partly made.** It's also
+only tested that a batch searches just between the ends of backward edges, that it doesn't take
+quadratic time, and that a batch of one change matches the single call.
 
-## Where the proofs stop
-- They're checked for the node types and key functions that this project uses: every call for Int,
-  and most also for Text and for a record with a key function. If your own key function panics, so
-  does the call. They don't cover running out of memory.
-- Your own claims can build on these, but `stet prove` may reject them if your key function can
-  panic, even by overflowing. So make a key such as `(row, column)`, and not `row * 1000 + column`.
+### Also only tested
+- A refusal's cycle goes back by a shortest way, and a backward edge moves only nodes that a path
+  ties to one of its ends.
+- Apart from `nodes`, a call does about the same work in a larger graph, on average, given the same
+  nodes and edges around it. No proof says how long a call takes, and no test judges the times above.
+- Memory depends on how large the graph gets, and not on how long it's edited.
+- A failure prints a readable message.
+- A program whose key function can panic may still import the package.
+
+### The sample
+It's proved that adding up one formula never overflows. Given its inputs' values, it gets the exact
+total, or no value just when that total or an input is out of range.
+
+It's only tested that the sheet works out the inputs first, and prints just the cells that its
+formulas name, each with the right value. So is the promise that changing a formula takes about the
+same work, however many other cells read its inputs. Refusing one still pays for the edges of each
+cell that the search goes through.
+
+## Limits and warnings
+- The proofs are checked for the node types and key functions that this project uses: every call for
+  Int, and most also for Text and for a record with a key function. They trust `has_node` and
+  `has_edge` to say what's in the graph, and don't cover running out of memory.
+- If your key function panics, so does the call.
+- Your own claims can build on the package's, using the terms in order/terms.stet. But `stet prove`
+  may reject them if your key function can panic, even by overflowing. So make a key such as
+  `(row, column)`, and not `row * 1000 + column`.
 - Once your program has claims, its first release proves parts of this package again for your types,
   which takes from several seconds (as for the sample's claims) to a few minutes, and later ones
   are quick. It hasn't hung: two short claims about an edge and a batch took 32 s, against under a
   second with none, and with a key that can overflow, the rejection took 2 minutes 39 s.
-- They trust `has_node` and `has_edge` to say what's in the graph.
-- They don't say how long a call takes. They only limit which nodes `add_edge` visits, meaning those
-  whose edges it gets by `visit` in graph/search.stet. All other work is only limited by tests.
-
-`stet add` reports that the package has 8 calls of `panic` and 44 unproved guards, because it
-doesn't use the claims. One of those panics is for 2^63 nodes. The others and the guards are still
-checked at run time. Within the limits above, they're proved never to fail in any call but `apply`.
-
-Code that's under `must not panic` can't use this package. It can't call `add_node`, `add_edge`,
-`apply` or `nodes`, and may be refused other calls.
-
-## What's only tested
-- A refusal's cycle is a shortest one, and a backward edge moves only nodes that a path ties to one
-  of its ends. tests/model.tests checks these, and each call's answer, against a plain edge list.
-- A batch doesn't panic, so one whose end result has a cycle is refused, and any other is accepted.
-  Its cycle goes back by a shortest way, and a batch of one change gives the same answer and order
-  as the single call. tests/batch_model.tests checks these against plain lists.
-- A batch searches only between the ends of backward edges (graph/layout.tests, test/work.sh).
-- A batch doesn't take quadratic time. test/work.sh counts the work of sample batches at two sizes.
-- Apart from `nodes`, a whole call does about the same work in a larger graph, on average, given the
-  same nodes and edges around it. test/work.sh counts the work of sample calls at two sizes.
-- Memory depends on how large the graph gets, and not on how long it's edited (test/memory.sh).
-- The sample spreadsheet shows just the cells that its formulas name, each with its exact total or
-  as out of range. demo/main.tests checks that against sums of any size.
-- Changing one of its formulas takes about the same work, however many other cells read the inputs
-  (test/work.sh). Refusing one still pays for the edges of each cell that the search goes through.
-- A failure prints a readable message.
-- A program whose key function can panic may still import the package (test/importer.sh).
-
-test/large.stet checks the answers on large graphs. The times that it prints aren't judged.
+- `stet add` reports that the package has 8 calls of `panic` and 44 unproved guards, because it
+  doesn't use the claims. One of those panics is for 2^63 nodes. The others and the guards are still
+  checked at run time. Within these limits, they're proved never to fail in any call but `apply`.
+- Code that's under `must not panic` can't use this package. It can't call `add_node`, `add_edge`,
+  `apply` or `nodes`, and may be refused other calls.
 
 ## Working on the package
+topo_order.stet has the public calls and their claims. order/ has the rest of that module, which
+goes between your nodes and numbered vertices, and graph/ has the table of nodes and the algorithms
+on those vertices. proved.stet has claims about several calls together, and `stet prove` checks all
+the claims. NOTES.md lists the rules that a change has to keep.
+
 `stet test` runs every .tests file. One that lies beside a module tests that module from the inside.
 Those in tests/ see only what an importer does, and hold examples, slow models and shared helpers.
 
