@@ -136,7 +136,6 @@ proof fn batch_gains_one_edge<Node: Owned + Copy, Id: Key + Owned + Copy>(
       == (was.has_edge(order, a, b) or (order.is_same(a, from) and order.is_same(b, to)))
   }
 
-  prove every a: Node { now.vertex_of(order, a) == was.vertex_of(order, a) }
   prove every a: Node {
     (was.vertex_of(order, a) == source) == order.is_same(a, from)
       and (was.vertex_of(order, a) == target) == order.is_same(a, to)
@@ -165,15 +164,6 @@ proof fn edges_stay_asked<Node: Owned + Copy, Id: Key + Owned + Copy>(
   }
 
   claim now.was_asked(order)
-
-  prove identical(now.changes[now.changes.size - 1], latest)
-  prove every at, change in was.changes {
-    every i: Size, j: Size {
-      if was.adds(order, change, i, j) and now.draft.keeps(i, j) {
-        now.adds(order, now.changes[at], i, j)
-      }
-    }
-  }
 }
 
 // A cycle of the draft's vertices is a cycle of the end result's nodes, and one of the changes
