@@ -55,14 +55,16 @@ pub fn Dag.has_edge(self, from: Size, to: Size) -> Bool {
   @successors[from].has(to)
 }
 
-pub fn Dag.has_successors(self, vertex: Size) -> Bool {
+// This file's smallest helpers are inline, so that they add nothing to a call's work.
+
+pub inline fn Dag.has_successors(self, vertex: Size) -> Bool {
   require vertex < @ranks.size
 
   not @successors[vertex].is_empty()
 }
 
 // Lists the vertices that this one has an edge to.
-pub fn Dag.successors_of(self, vertex: Size) -> List<Size> {
+pub inline fn Dag.successors_of(self, vertex: Size) -> List<Size> {
   require vertex < @ranks.size
   claim result.all_distinct(target => target)
   claim every target: Size { result.has(target) == @links(vertex, target) }
@@ -71,7 +73,7 @@ pub fn Dag.successors_of(self, vertex: Size) -> List<Size> {
 }
 
 // Lists the vertices that have an edge to this one.
-pub fn Dag.predecessors_of(self, vertex: Size) -> List<Size> {
+pub inline fn Dag.predecessors_of(self, vertex: Size) -> List<Size> {
   require vertex < @ranks.size
   claim result.all_distinct(source => source)
   claim every source: Size { result.has(source) == @links(source, vertex) }
@@ -114,12 +116,12 @@ pub fn Dag.place(edit self, vertex: Size, end: End) {
 
 // Returns the rank that place would give a vertex at this end, if so many others were placed first.
 // A draft asks this too, since it has to foresee the order that its new vertices will be placed in.
-pub fn Dag.new_rank(self, end: End, earlier: Size) -> Int {
+pub inline fn Dag.new_rank(self, end: End, earlier: Size) -> Int {
   count = @placements_after(earlier + 1)
   if end is :first { -count } else { count }
 }
 
-fn Dag.placements_after(self, more: Int) -> Int {
+inline fn Dag.placements_after(self, more: Int) -> Int {
   @placements.checked_add(more) else out_of_ranks()
 }
 
