@@ -35,7 +35,6 @@ fn TopoOrder.commit(edit self, batch: Batch<Node, Id>, movers: [Size]) {
   spec emptied = self
   slots = @insert_new(batch)
   proof if is_valid { new_nodes_are_placed(old self, batch, emptied, slots, self) }
-
   spec placed = self
 
   new_edges = batch.draft.new_edges()

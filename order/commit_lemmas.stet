@@ -1,4 +1,8 @@
-// The terms and facts that the proofs in commit.stet need.
+// The terms and facts that the proofs in commit.stet need. A lemma knows only what it requires, so
+// several begin with the same terms.
+//
+// The order is `was` before the commit, `emptied` after the removals, and `placed` once it has its
+// new nodes.
 
 part of topo_order
 
@@ -206,6 +210,8 @@ proof fn edges_are_committed<Node: Owned + Copy, Id: Key + Owned + Copy>(
   claim every a: Node, b: Node { now.has_edge(a, b) == batch.has_edge(was, a, b) }
 
   vertices_are_kept(was, batch, slots, new_edges, edges)
+
+  // The slots agree with the vertices on the new edges, then on the old ones, and so on them all.
   prove every i: Size, j: Size {
     if batch.has_vertex(was, i) and batch.has_vertex(was, j) {
       edges.has((slot_in(slots, i), slot_in(slots, j))) == new_edges.has((i, j))
