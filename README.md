@@ -11,8 +11,8 @@ that a cycle is a shortest one, and that a batch of changes never panics.
 
 ## Getting started
 Add the package to your program with `stet add PATH/TO/THIS/FOLDER me/topo_order`. If you have no
-program yet, `stet new DIR tool empty` makes one. Then put this in its src/main.stet, and run it with
-`stet run`. An edge from a to b says that a has to come before b.
+program yet, `stet new DIR tool empty` makes one. Then put this in its src/main.stet, and run it
+with `stet run`. An edge from a to b says that a has to come before b.
 
 ```stet
 import me/topo_order
@@ -233,7 +233,8 @@ quadratic time, and that a batch of one change matches the single call.
 - A refusal's cycle goes back by a shortest way, and a backward edge moves only nodes that a path
   ties to one of its ends.
 - Apart from `nodes`, a call does about the same work in a larger graph, on average, given the same
-  nodes and edges around it. No proof says how long a call takes, and no test judges the times above.
+  nodes and edges around it. The proofs only limit which nodes `add_edge` searches, and not how long
+  any call takes. The times under Costs are measurements, which no test judges.
 - Memory depends on how large the graph gets, and not on how long it's edited.
 - A failure prints a readable message.
 - A program whose key function can panic may still import the package.
